@@ -1,0 +1,46 @@
+// What the nodes say to each other, and which of it adds up to a binding contract.
+
+pub type Side = initiator | responder
+pub type Node = party(Side) | arbiter
+
+pub table Side.other(self) -> Side {
+  :initiator => :responder
+  :responder => :initiator
+}
+
+// A contract's text, in one attempt to sign it. The exchange's number keeps the tokens of one
+// attempt from counting in another.
+pub data Deal { exchange: Int, text: Text }
+
+// A token stands for a statement that its author has signed. Anyone who holds one can pass it on.
+pub type Token =
+  | promise(Side, Deal)        // "I'll sign this, and the arbiter may hold me to that."
+  | signature(Side, Deal)      // "I sign this."
+  | cancel_request(Side, Int)  // "Please cancel this exchange."
+  | cancellation(Int)          // The arbiter's "I'll never complete this exchange."
+  | completion(Deal)           // The arbiter's "Both sides have promised this, so it binds them."
+
+pub fn Token.author(self) -> Node {
+  match self {
+    :promise(side, _) | :signature(side, _) | :cancel_request(side, _) => :party(side)
+    :cancellation(_) | :completion(_) => :arbiter
+  }
+}
+
+pub fn Token.exchange(self) -> Int {
+  match self {
+    :promise(_, deal) | :signature(_, deal) | :completion(deal) => deal.exchange
+    :cancel_request(_, exchange) | :cancellation(exchange) => exchange
+  }
+}
+
+// A party asks the arbiter to complete a contract by sending it the pair of promises.
+pub type Message = single(Token) | pair(Token, Token)
+
+pub data Envelope { from: Node, to: Node, message: Message }
+
+// Whether a court would enforce the deal on this evidence. Promises alone never bind.
+pub fn binds(evidence: Set<Token>, deal: Deal) -> Bool {
+  evidence.has(:completion(deal))
+    or (evidence.has(:signature(:initiator, deal)) and evidence.has(:signature(:responder, deal)))
+}
