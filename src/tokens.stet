@@ -34,6 +34,14 @@ pub fn Token.exchange(self) -> Int {
   }
 }
 
+// Canceling is about a whole exchange, so those tokens name no text.
+pub fn Token.deal(self) -> Deal? {
+  match self {
+    :promise(_, deal) | :signature(_, deal) | :completion(deal) => deal
+    :cancel_request(_, _) | :cancellation(_) => none
+  }
+}
+
 // A party asks the arbiter to complete a contract by sending it the pair of promises.
 pub type Message = single(Token) | pair(Token, Token)
 

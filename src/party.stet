@@ -1,0 +1,102 @@
+// The rules that an honest party follows. When nothing goes wrong, there are four messages:
+//
+//   1. The initiator promises.
+//   2. The responder promises.
+//   3. The initiator signs.
+//   4. The responder signs.
+//
+// A party that has waited too long turns to the arbiter.
+import ./tokens { Deal, Envelope, Message, Side, Token, binds }
+
+// The evidence is all that a party saves, and its stage follows from that, so a crash loses
+// nothing. It has to save a token before it sends it.
+pub type Party {
+  pub readonly side: Side,
+  pub readonly deal: Deal,
+  pub readonly evidence: Set<Token> = Set(),
+}
+
+pub table Stage | is_waiting: Bool {
+  idle          | false  // It hasn't promised, so it has nothing at stake.
+  offered       | true   // The initiator has promised, and has had no answer.
+  canceling     | true   // The initiator has asked to cancel.
+  committed     | true   // It holds both promises. The initiator has signed.
+  bound         | false
+  canceled      | false
+}
+
+pub type Objection = other_exchange | other_text | unexpected
+pub type Reaction = kept(reply: Envelope?) | ignored(Objection)
+
+pub fn Party.new(side: Side, take deal: Deal) -> Party { Party { side, deal } }
+
+pub fn Party.stage(self) -> Stage {
+  if binds(@evidence, @deal) { return :bound }
+  if @evidence.has(:cancellation(@deal.exchange)) { return :canceled }
+  if @evidence.has(:cancel_request(@side, @deal.exchange)) { return :canceling }
+  if not @evidence.has(:promise(@side, @deal)) { return :idle }
+  if @evidence.has(:promise(@side.other(), @deal)) { :committed } else { :offered }
+}
+
+// The initiator opens the exchange, unless it already has.
+pub fn Party.start(edit self) -> Envelope? {
+  if @side != :initiator or @stage() != :idle { return none }
+  promise = Token.promise(@side, @deal)
+  @evidence.add(promise)
+  @to_counterpart(promise)
+}
+
+pub fn Party.receive(edit self, message: Message) -> Reaction {
+  :single(token) = message else return :ignored(:unexpected)
+  if token.exchange() != @deal.exchange { return :ignored(:other_exchange) }
+  if token.deal() is some(deal) and deal != @deal { return :ignored(:other_text) }
+  if not @awaits(token) { return :ignored(:unexpected) }
+
+  @evidence.add(token)
+  reply = @reply_to(token) else return :kept(none)
+  @evidence.add(reply)
+  :kept(@to_counterpart(reply))
+}
+
+// Turns to the arbiter. Asking again does no harm, so this can be called until there's a ruling.
+pub fn Party.time_out(edit self) -> Envelope? {
+  match @stage() {
+    :offered | :canceling => {
+      request = Token.cancel_request(@side, @deal.exchange)
+      @evidence.add(request)
+      @to_arbiter(:single(request))
+    }
+    :committed => @to_arbiter(:pair(:promise(:initiator, @deal), :promise(:responder, @deal)))
+    :idle | :bound | :canceled => none
+  }
+}
+
+// An initiator that's canceling mustn't take a late promise. It would sign in reply, and the
+// arbiter might then refuse it the contract that the responder has.
+fn Party.awaits(self, token: Token) -> Bool {
+  stage = @stage()
+  match token {
+    :promise(:initiator, _) => @side == :responder and stage == :idle
+    :promise(:responder, _) => @side == :initiator and stage == :offered
+    :signature(signer, _) => signer != @side and stage == :committed
+    :cancellation(_) | :completion(_) => stage.is_waiting
+    :cancel_request(_, _) => false
+  }
+}
+
+fn Party.reply_to(self, token: Token) -> Token? {
+  match token {
+    :promise(:initiator, _) => :promise(:responder, @deal)
+    :promise(:responder, _) => :signature(:initiator, @deal)
+    :signature(:initiator, _) => :signature(:responder, @deal)
+    :signature(:responder, _) | :cancel_request(_, _) | :cancellation(_) | :completion(_) => none
+  }
+}
+
+fn Party.to_counterpart(self, token: Token) -> Envelope {
+  Envelope { from: :party(@side), to: :party(@side.other()), message: :single(token) }
+}
+
+fn Party.to_arbiter(self, take message: Message) -> Envelope {
+  Envelope { from: :party(@side), to: :arbiter, message }
+}
