@@ -45,6 +45,13 @@ pub fn Token.deal(self) -> Deal? {
 // A party asks the arbiter to complete a contract by sending it the pair of promises.
 pub type Message = single(Token) | pair(Token, Token)
 
+pub fn Message.tokens(self) -> List<Token> {
+  match self {
+    :single(token) => [token]
+    :pair(first, second) => [first, second]
+  }
+}
+
 pub data Envelope { from: Node, to: Node, message: Message }
 
 // Whether a court would enforce the deal on this evidence. Promises alone never bind.

@@ -1,0 +1,126 @@
+// One exchange: two parties, the arbiter, and all that they've sent. There's no clock here. A party
+// may time out at any moment, and a message may be delivered at any later step, any number of times
+// or never. That covers every delay, loss and crash, since a node saves before it sends.
+import ./arbiter { Arbiter, Refusal }
+import ./party { Objection, Party }
+import ./tokens { Deal, Envelope, Message, Node, Side, Token, binds }
+
+// A cheater follows no rules, and keeps whatever it receives.
+pub type Player = honest(Party) | cheater(received: Set<Token>)
+
+pub type World {
+  pub readonly exchange: Int,
+  pub readonly initiator: Player,
+  pub readonly responder: Player,
+  pub readonly arbiter: Arbiter,
+  pub readonly sent: Set<Envelope> = Set(),
+}
+
+// What a node did with a message.
+pub type Effect = kept | ignored(Objection) | ruled | refused(Refusal)
+pub data Delivery { effect: Effect, reply: Envelope? = none }
+
+// A cheater tried to send this token without holding it.
+pub data Forgery { token: Token }
+
+// Each party has its own copy of the text, and they may differ.
+pub fn World.new(exchange: Int, initiator_text: Str, responder_text: Str) -> World {
+  World {
+    exchange,
+    initiator: :honest(Party.new(:initiator, Deal { exchange, text: initiator_text })),
+    responder: :honest(Party.new(:responder, Deal { exchange, text: responder_text })),
+    arbiter: Arbiter.new(),
+  }
+}
+
+pub fn World.player(self, side: Side) -> edit Player {
+  if side == :initiator { @initiator } else { @responder }
+}
+
+pub fn Player.evidence(self) -> read Set<Token> {
+  match self {
+    :honest(party) => party.evidence
+    :cheater(received) => received
+  }
+}
+
+// A cheater can sign anything in its own name. To assume the worst, it has also collected every
+// token of every other exchange.
+pub fn World.holds(self, side: Side, token: Token) -> Bool {
+  match @player(side) {
+    :honest(party) => party.evidence.has(token)
+    :cheater(received) =>
+      received.has(token) or token.author() == :party(side) or token.exchange() != @exchange
+  }
+}
+
+// Whether this side could show a court a binding contract on this text.
+pub fn World.has_contract(self, side: Side, text: Str) -> Bool {
+  deal = Deal { exchange: @exchange, text }
+  tokens = [Token.completion(deal), :signature(:initiator, deal), :signature(:responder, deal)]
+  binds(Set.of(tokens.filter(token => @holds(side, token))), deal)
+}
+
+pub fn World.start(edit self) -> Envelope? {
+  if edit @initiator is :honest(party) { post(edit @sent, party.start()) } else { none }
+}
+
+pub fn World.time_out(edit self, side: Side) -> Envelope? {
+  request = if edit @player(side) is :honest(party) { party.time_out() } else { none }
+  post(edit @sent, request)
+}
+
+pub fn World.deliver(edit self, envelope: Envelope) -> Delivery {
+  require @sent.has(envelope)
+
+  delivery = match envelope.to {
+    :party(side) => @player(side).receive(envelope.message)
+    :arbiter => consult(edit @arbiter, envelope)
+  }
+
+  _ = post(edit @sent, delivery.reply)
+  delivery
+}
+
+// From now on, this side does only what `send_by_hand` tells it to.
+pub fn World.corrupt(edit self, side: Side) { @player(side) = :cheater(@player(side).evidence()) }
+
+pub fn World.send_by_hand(edit self, side: Side, to: Node, message: Message) -> Envelope {
+  require @player(side) is :cheater(_)
+
+  for token in message.tokens() {
+    if not @holds(side, token) { fail Forgery { token } }
+  }
+
+  envelope = Envelope { from: :party(side), to, message }
+  @sent.add(envelope)
+  envelope
+}
+
+fn Player.receive(edit self, message: Message) -> Delivery {
+  match edit self {
+    :honest(party) => match party.receive(message) {
+      :kept(reply) => Delivery { effect: :kept, reply }
+      :ignored(objection) => Delivery { effect: :ignored(objection) }
+    }
+    :cheater(received) => {
+      received.extend(message.tokens())
+      Delivery { effect: :kept }
+    }
+  }
+}
+
+fn consult(edit arbiter: Arbiter, request: Envelope) -> Delivery {
+  match arbiter.answer(request.message) {
+    :ruling(ruling) => Delivery {
+      effect: :ruled,
+      reply: Envelope { from: :arbiter, to: request.from, message: :single(ruling) },
+    }
+    :refused(refusal) => Delivery { effect: :refused(refusal) }
+  }
+}
+
+fn post(edit sent: Set<Envelope>, take outgoing: Envelope?) -> Envelope? {
+  if outgoing is some(envelope) { sent.add(envelope) }
+  outgoing
+}
