@@ -15,6 +15,38 @@ pub type Party {
   pub readonly deal: Deal,
   pub readonly evidence: Set<Token> = Set(),
 }
+  // It only holds tokens of its own exchange, and over its own text.
+  claim every token in @evidence { is_about(token, @deal) }
+  claim is_in_order(@side, @deal, @evidence)
+  // It never loses a token, or changes its terms.
+  claim every method {
+    @side == old @side
+      and @deal == old @deal
+      and every token in old @evidence { @evidence.has(token) }
+  }
+
+pub spec fn is_about(token: Token, deal: Deal) -> Bool {
+  token.exchange() == deal.exchange and if token.deal() is some(named) { named == deal }
+}
+
+// Which tokens an honest party can hold together.
+pub spec fn is_in_order(side: Side, deal: Deal, evidence: Set<Token>) -> Bool {
+  has_promised = evidence.has(:promise(side, deal))
+  has_other_promise = evidence.has(:promise(side.other(), deal))
+  has_signed = evidence.has(:signature(side, deal))
+  has_asked_to_cancel = evidence.has(:cancel_request(side, deal.exchange))
+
+  (if has_signed { has_promised and has_other_promise })
+    and (if evidence.has(:cancellation(deal.exchange)) { has_promised })
+    and match side {
+      // It never both signs and asks to cancel.
+      :initiator => if has_asked_to_cancel { has_promised and not has_other_promise }
+      // It never asks to cancel, and only signs once that gives it the contract.
+      :responder => not has_asked_to_cancel
+        and has_promised == has_other_promise
+        and if has_signed { evidence.has(:signature(:initiator, deal)) }
+    }
+}
 
 pub table Stage | is_waiting: Bool {
   idle          | false  // It hasn't promised, so it has nothing at stake.
@@ -52,8 +84,9 @@ pub fn Party.receive(edit self, message: Message) -> Reaction {
   if token.deal() is some(deal) and deal != @deal { return :ignored(:other_text) }
   if not @awaits(token) { return :ignored(:unexpected) }
 
+  answer = @reply_to(token)
   @evidence.add(token)
-  reply = @reply_to(token) else return :kept(none)
+  reply = answer else return :kept(none)
   @evidence.add(reply)
   :kept(@to_counterpart(reply))
 }

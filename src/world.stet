@@ -15,6 +15,36 @@ pub type World {
   pub readonly arbiter: Arbiter,
   pub readonly sent: Set<Envelope> = Set(),
 }
+  claim every side: Side {
+    if @player(side) is :honest(party) { party.side == side and party.deal.exchange == @exchange }
+  }
+  // Nothing that's sent or held is forged.
+  claim every envelope in @sent { @is_genuine_message(envelope.message) }
+  claim every side: Side {
+    every token in @player(side).evidence() { @is_genuine(token) }
+  }
+  // The arbiter only cancels if the initiator asked, and only completes what both have promised.
+  claim if @arbiter.rulings.get(@exchange) is some(:cancellation(_)) {
+    @is_genuine(:cancel_request(:initiator, @exchange))
+  }
+  claim if @arbiter.rulings.get(@exchange) is some(:completion(deal)) {
+    @is_genuine(:promise(:initiator, deal)) and @is_genuine(:promise(:responder, deal))
+  }
+
+// Whether the token's author has issued it. Cheaters and other exchanges may have issued anything.
+pub spec fn World.is_genuine(self, token: Token) -> Bool {
+  token.exchange() != @exchange or match token.author() {
+    :party(side) => @holds(side, token)
+    :arbiter => @arbiter.rulings.get(@exchange) == token
+  }
+}
+
+pub spec fn World.is_genuine_message(self, message: Message) -> Bool {
+  match message {
+    :single(token) => @is_genuine(token)
+    :pair(first, second) => @is_genuine(first) and @is_genuine(second)
+  }
+}
 
 // What a node did with a message.
 pub type Effect = kept | ignored(Objection) | ruled | refused(Refusal)
@@ -33,7 +63,10 @@ pub fn World.new(exchange: Int, initiator_text: Str, responder_text: Str) -> Wor
   }
 }
 
-pub fn World.player(self, side: Side) -> edit Player {
+pub fn World.player(self, side: Side) -> read Player { @seat(side) }
+
+// This is private, so that other modules can't swap a player for one who holds forgeries.
+fn World.seat(self, side: Side) -> edit Player {
   if side == :initiator { @initiator } else { @responder }
 }
 
@@ -66,7 +99,7 @@ pub fn World.start(edit self) -> Envelope? {
 }
 
 pub fn World.time_out(edit self, side: Side) -> Envelope? {
-  request = if edit @player(side) is :honest(party) { party.time_out() } else { none }
+  request = if edit @seat(side) is :honest(party) { party.time_out() } else { none }
   post(edit @sent, request)
 }
 
@@ -74,7 +107,7 @@ pub fn World.deliver(edit self, envelope: Envelope) -> Delivery {
   require @sent.has(envelope)
 
   delivery = match envelope.to {
-    :party(side) => @player(side).receive(envelope.message)
+    :party(side) => @seat(side).receive(envelope.message)
     :arbiter => consult(edit @arbiter, envelope)
   }
 
@@ -83,7 +116,7 @@ pub fn World.deliver(edit self, envelope: Envelope) -> Delivery {
 }
 
 // From now on, this side does only what `send_by_hand` tells it to.
-pub fn World.corrupt(edit self, side: Side) { @player(side) = :cheater(@player(side).evidence()) }
+pub fn World.corrupt(edit self, side: Side) { @seat(side) = :cheater(@player(side).evidence()) }
 
 pub fn World.send_by_hand(edit self, side: Side, to: Node, message: Message) -> Envelope {
   require @player(side) is :cheater(_)
