@@ -17,6 +17,14 @@ pub type Answer = ruling(Token) | refused(Refusal)
 
 pub fn Arbiter.new() -> Arbiter { Arbiter {} }
 
+// Whether a message is one that the arbiter has to answer with its ruling on this exchange.
+pub spec fn is_request(message: Message, exchange: Int) -> Bool {
+  message == :single(:cancel_request(:initiator, exchange))
+    or (message is :pair(:promise(:initiator, deal), :promise(:responder, other_deal))
+      and deal == other_deal
+      and deal.exchange == exchange)
+}
+
 // The answer that a message gets if its exchange has no ruling yet.
 fn first_answer(message: Message) -> Answer {
   match message {

@@ -63,7 +63,7 @@ pub type Reaction = kept(reply: Envelope?) | ignored(Objection)
 pub fn Party.new(side: Side, take deal: Deal) -> Party { Party { side, deal } }
 
 pub fn Party.stage(self) -> Stage {
-  if binds(@evidence, @deal) { return :bound }
+  if binds(@deal, token => @evidence.has(token)) { return :bound }
   if @evidence.has(:cancellation(@deal.exchange)) { return :canceled }
   if @evidence.has(:cancel_request(@side, @deal.exchange)) { return :canceling }
   if not @evidence.has(:promise(@side, @deal)) { return :idle }
@@ -72,6 +72,8 @@ pub fn Party.stage(self) -> Stage {
 
 // The initiator opens the exchange, unless it already has.
 pub fn Party.start(edit self) -> Envelope? {
+  claim if result is some(sent) { sent.to != :arbiter }
+
   if @side != :initiator or @stage() != :idle { return none }
   promise = Token.promise(@side, @deal)
   @evidence.add(promise)
@@ -79,6 +81,9 @@ pub fn Party.start(edit self) -> Envelope? {
 }
 
 pub fn Party.receive(edit self, message: Message) -> Reaction {
+  // No message makes it call the arbiter. Only a timeout does.
+  claim if result is :kept(some(reply)) { reply.to != :arbiter }
+
   :single(token) = message else return :ignored(:unexpected)
   if token.exchange() != @deal.exchange { return :ignored(:other_exchange) }
   if token.deal() is some(deal) and deal != @deal { return :ignored(:other_text) }

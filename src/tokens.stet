@@ -54,8 +54,8 @@ pub fn Message.tokens(self) -> List<Token> {
 
 pub data Envelope { from: Node, to: Node, message: Message }
 
-// Whether a court would enforce the deal on this evidence. Promises alone never bind.
-pub fn binds(evidence: Set<Token>, deal: Deal) -> Bool {
-  evidence.has(:completion(deal))
-    or (evidence.has(:signature(:initiator, deal)) and evidence.has(:signature(:responder, deal)))
+// Whether a court would enforce the deal for someone who holds these tokens. Promises never bind.
+pub fn binds(deal: Deal, holds: fn(Token) -> Bool) -> Bool {
+  holds(:completion(deal))
+    or (holds(:signature(:initiator, deal)) and holds(:signature(:responder, deal)))
 }

@@ -1,6 +1,6 @@
 import ./samples { bargain, bicycle, other_bicycle }
 
-fn binds_bicycle(evidence: [Token]) -> Bool { binds(Set.of(evidence), bicycle) }
+fn binds_bicycle(evidence: [Token]) -> Bool { binds(bicycle, token => evidence.has(token)) }
 
 test "both signatures bind, and so does the arbiter's completion" {
   expect binds_bicycle([:signature(:initiator, bicycle), :signature(:responder, bicycle)])

@@ -1,8 +1,8 @@
 // One exchange: two parties, the arbiter, and all that they've sent. There's no clock here. A party
 // may time out at any moment, and a message may be delivered at any later step, any number of times
 // or never. That covers every delay, loss and crash, since a node saves before it sends.
-import ./arbiter { Arbiter, Refusal }
-import ./party { Objection, Party }
+import ./arbiter { Arbiter, Refusal, is_request }
+import ./party { Objection, Party, Stage }
 import ./tokens { Deal, Envelope, Message, Node, Side, Token, binds }
 
 // A cheater follows no rules, and keeps whatever it receives.
@@ -30,6 +30,25 @@ pub type World {
   claim if @arbiter.rulings.get(@exchange) is some(:completion(deal)) {
     @is_genuine(:promise(:initiator, deal)) and @is_genuine(:promise(:responder, deal))
   }
+  claim every method except [seat] { @follows(old self) }
+  claim every method except [seat, corrupt] {
+    every side: Side { @is_honest(side) == (old self).is_honest(side) }
+  }
+
+// Nothing is undone: what was sent stays sent, what was held stays held, and terms don't change.
+pub spec fn World.follows(self, earlier: World) -> Bool {
+  @exchange == earlier.exchange
+    and (every envelope in earlier.sent { @sent.has(envelope) })
+    and (if earlier.arbiter.rulings.get(@exchange) is some(ruling) {
+      @arbiter.rulings.get(@exchange) == ruling
+    })
+    and every side: Side {
+      (every token in earlier.player(side).evidence() { @player(side).evidence().has(token) })
+        and if @player(side) is :honest(party) {
+          earlier.player(side) is :honest(before) and party.deal == before.deal
+        }
+    }
+}
 
 // Whether the token's author has issued it. Cheaters and other exchanges may have issued anything.
 pub spec fn World.is_genuine(self, token: Token) -> Bool {
@@ -70,6 +89,13 @@ fn World.seat(self, side: Side) -> edit Player {
   if side == :initiator { @initiator } else { @responder }
 }
 
+pub fn World.is_honest(self, side: Side) -> Bool { @player(side) is :honest(_) }
+
+// A cheater has no stage.
+pub fn World.stage(self, side: Side) -> Stage? {
+  if @player(side) is :honest(party) { party.stage() } else { none }
+}
+
 pub fn Player.evidence(self) -> read Set<Token> {
   match self {
     :honest(party) => party.evidence
@@ -89,9 +115,7 @@ pub fn World.holds(self, side: Side, token: Token) -> Bool {
 
 // Whether this side could show a court a binding contract on this text.
 pub fn World.has_contract(self, side: Side, text: Str) -> Bool {
-  deal = Deal { exchange: @exchange, text }
-  tokens = [Token.completion(deal), :signature(:initiator, deal), :signature(:responder, deal)]
-  binds(Set.of(tokens.filter(token => @holds(side, token))), deal)
+  binds(Deal { exchange: @exchange, text }, token => @holds(side, token))
 }
 
 pub fn World.start(edit self) -> Envelope? {
@@ -99,12 +123,38 @@ pub fn World.start(edit self) -> Envelope? {
 }
 
 pub fn World.time_out(edit self, side: Side) -> Envelope? {
+  // A party that's waiting always has a request that the arbiter will answer.
+  claim if (old self).stage(side) is some(stage) and stage.is_waiting {
+    result is some(sent)
+      and @sent.has(sent)
+      and sent.from == :party(side)
+      and sent.to == :arbiter
+      and is_request(sent.message, @exchange)
+  }
+
   request = if edit @seat(side) is :honest(party) { party.time_out() } else { none }
   post(edit @sent, request)
 }
 
 pub fn World.deliver(edit self, envelope: Envelope) -> Delivery {
   require @sent.has(envelope)
+
+  // The arbiter answers a request with its ruling, and that ruling ends an honest party's wait.
+  claim if envelope.to == :arbiter and is_request(envelope.message, @exchange) {
+    result.reply is some(reply)
+      and @sent.has(reply)
+      and reply.to == envelope.from
+      and reply.message is :single(ruling)
+      and @arbiter.rulings.get(@exchange) == ruling
+  }
+
+  claim if envelope.to is :party(side)
+      and (old self).stage(side) is some(stage)
+      and stage != :idle
+      and envelope.message is :single(ruling)
+      and @arbiter.rulings.get(@exchange) == ruling {
+    @stage(side) is some(:bound | :canceled)
+  }
 
   delivery = match envelope.to {
     :party(side) => @seat(side).receive(envelope.message)
@@ -119,7 +169,7 @@ pub fn World.deliver(edit self, envelope: Envelope) -> Delivery {
 pub fn World.corrupt(edit self, side: Side) { @seat(side) = :cheater(@player(side).evidence()) }
 
 pub fn World.send_by_hand(edit self, side: Side, to: Node, message: Message) -> Envelope {
-  require @player(side) is :cheater(_)
+  require not @is_honest(side)
 
   for token in message.tokens() {
     if not @holds(side, token) { fail Forgery { token } }

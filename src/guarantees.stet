@@ -1,0 +1,182 @@
+// What the protocol promises its users. Each claim is about any World at all, so it holds after
+// every sequence of delays, losses, crashes and lies. Nothing here is called by the command.
+import ./tokens { Deal, Envelope, Message, Node, Side }
+import ./world { World }
+
+pub proof fn never_canceled_and_completed(world: World, one: Side, other: Side, deal: Deal) {
+  require deal.exchange == world.exchange
+
+  claim not (world.holds(one, :cancellation(deal.exchange))
+    and world.holds(other, :completion(deal)))
+}
+
+// If anyone holds a contract, an honest party has promised that very text.
+pub proof fn bound_only_as_promised(world: World, honest: Side, holder: Side, text: Text) {
+  require world.has_contract(holder, text)
+
+  claim if world.player(honest) is :honest(party) {
+    party.deal.text == text and party.evidence.has(:promise(honest, party.deal))
+  }
+}
+
+// An honest party that has been told the deal is off can sell to someone else.
+pub proof fn safe_to_walk_away(world: World, honest: Side, holder: Side, text: Text) {
+  require world.stage(honest) == :canceled
+
+  claim not world.has_contract(holder, text)
+}
+
+pub proof fn contracts_last(earlier: World, world: World, holder: Side, text: Text) {
+  require world.follows(earlier) and earlier.has_contract(holder, text)
+
+  claim world.has_contract(holder, text)
+}
+
+// If anyone holds a contract, an honest party that reaches the arbiter holds it too.
+pub fn is_fair(
+  take world: World,
+  honest: Side,
+  holder: Side,
+  text: Text,
+  on_the_way: [Step],
+  on_the_way_back: [Step],
+) -> Bool {
+  claim result
+
+  if not world.is_honest(honest) or not world.has_contract(holder, text) { return true }
+  proof bound_only_as_promised(world, honest, holder, text)
+  reach_arbiter(edit world, honest, on_the_way, on_the_way_back)
+  proof contracts_last(old world, world, holder, text)
+  prove if world.stage(honest) == :canceled { false } by {
+    safe_to_walk_away(world, honest, holder, text)
+  }
+
+  world.has_contract(honest, text)
+}
+
+// An honest party that's waiting, and reaches the arbiter, gets a contract or a cancellation.
+pub fn is_timely(
+  take world: World,
+  honest: Side,
+  on_the_way: [Step],
+  on_the_way_back: [Step],
+) -> Bool {
+  claim result
+
+  if world.stage(honest) is none | some(:idle) { return true }
+  reach_arbiter(edit world, honest, on_the_way, on_the_way_back)
+  world.stage(honest) is some(:bound | :canceled)
+}
+
+// If they agree on the text and four messages arrive in time, both hold the contract. So the claims
+// above aren't met by never signing anything.
+pub fn works_without_arbiter(exchange: Int, text: Text) -> Bool {
+  claim result
+
+  var world = World.new(exchange, text, text)
+  spec deal = Deal { exchange, text }
+  first = world.start() else return false
+  prove first.to == :party(:responder) and first.message == :single(:promise(:initiator, deal))
+  prove world.stage(:initiator) == :offered and world.stage(:responder) == :idle
+  second = world.deliver(first).reply else return false
+  prove second.to == :party(:initiator) and second.message == :single(:promise(:responder, deal))
+  prove world.stage(:initiator) == :offered and world.stage(:responder) == :committed
+  third = world.deliver(second).reply else return false
+  prove third.to == :party(:responder) and third.message == :single(:signature(:initiator, deal))
+  prove world.stage(:initiator) == :committed and world.stage(:responder) == :committed
+  fourth = world.deliver(third).reply else return false
+  prove fourth.to == :party(:initiator) and fourth.message == :single(:signature(:responder, deal))
+  prove world.stage(:initiator) == :committed and world.stage(:responder) == :bound
+  world.deliver(fourth).reply is none
+    and [first, second, third, fourth].all(envelope => envelope.to != :arbiter)
+    and world.has_contract(:initiator, text)
+    and world.has_contract(:responder, text)
+}
+
+// What it means to reach the arbiter: one request gets there, and its answer gets back. Anything at
+// all may happen while each is on its way.
+fn reach_arbiter(edit world: World, honest: Side, on_the_way: [Step], on_the_way_back: [Step]) {
+  proved require world.stage(honest) is some(stage) and stage != :idle
+
+  claim is_later(world, old world, honest)
+  claim world.stage(honest) is some(:bound | :canceled)
+
+  answer = ask(edit world, honest, on_the_way) else return
+  spec answered = world
+  interfere(edit world, honest, on_the_way_back)
+  proof later_still(old world, answered, world, honest)
+  proof stages_only_advance(old world, world, honest)
+  spec arriving = world
+  _ = world.deliver(answer)
+  proof later_still(old world, arriving, world, honest)
+}
+
+// Returns the arbiter's answer, or none if the party had nothing left to ask.
+fn ask(edit world: World, honest: Side, on_the_way: [Step]) -> Envelope? {
+  proved require world.stage(honest) is some(stage) and stage != :idle
+
+  claim is_later(world, old world, honest)
+  claim if result is some(answer) {
+    world.sent.has(answer)
+      and answer.to == :party(honest)
+      and answer.message is :single(ruling)
+      and world.arbiter.rulings.get(world.exchange) == ruling
+  } else {
+    world.stage(honest) is some(:bound | :canceled)
+  }
+
+  request = try world.time_out(honest)
+  spec asked = world
+  interfere(edit world, honest, on_the_way)
+  proof later_still(old world, asked, world, honest)
+  spec arriving = world
+  answer = world.deliver(request).reply
+  proof later_still(old world, arriving, world, honest)
+  answer
+}
+
+// Anything that can happen in a world.
+pub type Step =
+  | start
+  | time_out(Side)
+  | deliver(Envelope)
+  | corrupt(Side)
+  | send_by_hand(Side, Node, Message)
+
+// Takes those of the steps that are possible, and that leave `honest` honest.
+fn interfere(edit world: World, honest: Side, steps: [Step]) {
+  claim is_later(world, old world, honest)
+
+  for step in steps {
+    invariant is_later(world, old world, honest)
+
+    match step {
+      :start => _ = world.start()
+      :time_out(side) => _ = world.time_out(side)
+      :deliver(envelope) => if world.sent.has(envelope) { _ = world.deliver(envelope) }
+      :corrupt(side) => if side != honest { world.corrupt(side) }
+      :send_by_hand(side, to, message) => if not world.is_honest(side) {
+        _ = world.send_by_hand(side, to, message) catch _ {}
+      }
+    }
+  }
+}
+
+// Whether `world` is a later state of `earlier`, and `honest` hasn't started to cheat in between.
+spec fn is_later(world: World, earlier: World, honest: Side) -> Bool {
+  opaque
+  world.follows(earlier) and world.is_honest(honest) == earlier.is_honest(honest)
+}
+
+proof fn later_still(first: World, second: World, third: World, honest: Side) {
+  require is_later(second, first, honest) and is_later(third, second, honest)
+
+  claim is_later(third, first, honest)
+}
+
+proof fn stages_only_advance(earlier: World, world: World, honest: Side) {
+  require is_later(world, earlier, honest)
+  require earlier.stage(honest) is some(stage) and stage != :idle
+
+  claim world.stage(honest) is some(now) and now != :idle
+}
