@@ -1,0 +1,151 @@
+// Adds a clock and a faulty network to a World. This only chooses which of the World's steps comes
+// next, so it can't break what's proved of them.
+import ./tokens { Envelope, Node, Side }
+import ./world { Effect, World }
+
+// Times are in seconds.
+const usual_delay = 1
+const first_patience = 10
+
+// A link carries messages one way.
+pub data Link { from: Node, to: Node }
+
+pub type Fault =
+  | delay(u32)  // Later messages take this long.
+  | cut         // Later messages are lost.
+  | mend
+  | repeat  // The latest message is sent again.
+
+pub type Action = wait(u32) | link(Link, Fault)
+
+// Why an action can't be taken.
+pub type Mistake = nothing_to_repeat(Link)
+
+pub type Event =
+  | link_changed(Link, Fault)
+  | sent(Envelope)
+  | lost(Envelope)
+  | delivered(Envelope, Effect)
+  | timed_out(Side)
+
+pub data Entry { time: Int, event: Event }
+
+type LinkState { delay: Int = usual_delay, is_cut: Bool = false, latest: Envelope? = none }
+type Flight { arrival: Int, sequence: Int, envelope: Envelope }
+type Timer { due: Int, patience: Int = first_patience }
+
+pub type Simulation {
+  pub readonly world: World,
+  pub readonly trace: List<Entry> = [],
+  now: Int = 0,
+  links: Map<Link, LinkState> = Map(),
+  in_flight: Heap<Flight> = Heap(),
+  timers: Map<Side, Timer> = Map(),
+}
+
+// The initiator starts when the clock first runs, so that faults can be set up before then.
+pub fn Simulation.new(take world: World) -> Simulation {
+  var simulation = Simulation { world }
+  simulation.timers[:initiator] = Timer { due: 0 }
+  simulation
+}
+
+pub fn Simulation.apply(edit self, action: Action) {
+  match action {
+    :wait(seconds) => {
+      end = @now + seconds
+      while @next_time() is some(time) and time <= end { @advance(time, may_retry: true) }
+      @now = end
+    }
+    :link(link, fault) => @disturb(link, fault)
+  }
+}
+
+// Runs until nothing more can happen. No fault will be mended from here on, so each party asks the
+// arbiter at most once more: a second request could only fare the same.
+pub fn Simulation.finish(edit self) {
+  while @next_time() is some(time) { @advance(time, may_retry: false) }
+}
+
+fn Simulation.next_time(self) -> Int? {
+  var times = @timers.map((_, timer) => timer.due)
+  if @in_flight.peek() is some(flight) { times.push(flight.arrival) }
+  times.min()
+}
+
+// Takes one step that's due. Messages go before timers, and the initiator before the responder.
+fn Simulation.advance(edit self, time: Int, may_retry: Bool) {
+  @now = time
+  if @in_flight.peek()?.arrival == time and @in_flight.pop(arrives_first) is some(flight) {
+    @arrive(flight.envelope)
+  } else {
+    @wake(if @timers.get(:initiator)?.due == time { :initiator } else { :responder }, may_retry)
+  }
+}
+
+fn arrives_first(a: Flight, b: Flight) -> Bool { (a.arrival, a.sequence) < (b.arrival, b.sequence) }
+
+fn Simulation.arrive(edit self, envelope: Envelope) {
+  delivery = @world.deliver(envelope)
+  @record(:delivered(envelope, delivery.effect))
+  if envelope.to is :party(side) and delivery.effect == :kept { @reset_timer(side) }
+  @send(delivery.reply)
+}
+
+fn Simulation.wake(edit self, side: Side, may_retry: Bool) {
+  timer = @timers.swap_remove(side) else panic("only a timer wakes a party")
+  if @world.stage(side) == :idle {
+    opening = @world.start()
+    @reset_timer(side)
+    @send(opening)
+    return
+  }
+
+  // Doubling the wait keeps a long outage from flooding the arbiter, or the trace.
+  patience = timer.patience * 2
+  if may_retry { @timers[side] = Timer { due: @now + patience, patience } }
+  @record(:timed_out(side))
+  request = @world.time_out(side)
+  @send(request)
+}
+
+fn Simulation.reset_timer(edit self, side: Side) {
+  if @world.stage(side) is some(stage) and stage.is_waiting {
+    @timers[side] = Timer { due: @now + first_patience }
+  } else {
+    _ = @timers.swap_remove(side)
+  }
+}
+
+fn Simulation.send(edit self, outgoing: Envelope?) {
+  envelope = outgoing else return
+  @record(:sent(envelope))
+  @carry(envelope)
+}
+
+fn Simulation.carry(edit self, envelope: Envelope) {
+  edit link = @links.get_or_insert(Link { from: envelope.from, to: envelope.to }, LinkState {})
+  link.latest = envelope
+  if link.is_cut { return @record(:lost(envelope)) }
+
+  // Every message adds to the trace first, so the trace's size puts them in the order they were
+  // sent.
+  flight = Flight { arrival: @now + link.delay, sequence: @trace.size, envelope }
+  @in_flight.push(flight, arrives_first)
+}
+
+fn Simulation.disturb(edit self, link: Link, fault: Fault) {
+  edit state = @links.get_or_insert(link, LinkState {})
+  var repeated: Envelope? = none
+  match fault {
+    :delay(seconds) => state.delay = seconds
+    :cut => state.is_cut = true
+    :mend => state.is_cut = false
+    :repeat => repeated = state.latest else fail Mistake.nothing_to_repeat(link)
+  }
+
+  @record(:link_changed(link, fault))
+  if repeated is some(envelope) { @carry(envelope) }
+}
+
+fn Simulation.record(edit self, take event: Event) { @trace.push(Entry { time: @now, event }) }

@@ -1,0 +1,78 @@
+import ./party { Stage }
+import ./samples { bicycle }
+
+const alice = Node.party(:initiator)
+const bob = Node.party(:responder)
+
+fn link(from: Node, to: Node, fault: Fault) -> Action { :link(Link { from, to }, fault) }
+
+fn run(actions: [Action]) -> Simulation {
+  var simulation = Simulation.new(World.new(1, bicycle.text, bicycle.text))
+  for action in actions { simulation.apply(action) }
+  simulation.finish()
+  simulation
+}
+
+fn Simulation.stages(self) -> (Stage?, Stage?) {
+  (@world.stage(:initiator), @world.stage(:responder))
+}
+
+fn Simulation.timeouts(self, side: Side) -> List<Int> {
+  @trace.filter(entry => entry.event == :timed_out(side)).map(entry => entry.time)
+}
+
+test "with no faults, both are bound in four seconds" {
+  simulation = run([])
+  expect simulation.stages() == (:bound, :bound)
+  expect simulation.now == 4 and simulation.trace.size == 8
+}
+
+test "an answer that comes just as patience runs out is in time, and a later one isn't" {
+  expect run([link(bob, alice, :delay(9))]).world.arbiter.rulings.is_empty()
+  expect run([link(bob, alice, :delay(10))]).timeouts(:initiator) == [10]
+}
+
+test "a lost promise ends in a cancellation" {
+  expect run([link(alice, bob, :cut)]).stages() == (:canceled, :idle)
+  expect run([link(bob, alice, :cut)]).stages() == (:canceled, :canceled)
+}
+
+test "a lost signature is made up for by the arbiter" {
+  simulation = run([:wait(1), each(link(alice, bob, :cut), link(bob, alice, :cut))])
+  expect simulation.stages() == (:bound, :bound)
+  expect simulation.world.arbiter.rulings.get(1) == :completion(bicycle)
+}
+
+test "a request to complete can overtake a request to cancel" {
+  simulation = run([link(bob, alice, :cut), link(alice, :arbiter, :delay(5))])
+  expect simulation.stages() == (:bound, :bound)
+}
+
+test "a party asks ever less often until the arbiter answers" {
+  simulation = run([
+    link(alice, bob, :cut),
+    link(:arbiter, alice, :cut),
+    :wait(100),
+    link(:arbiter, alice, :mend),
+  ])
+  expect simulation.timeouts(:initiator) == [10, 30, 70, 150]
+  expect simulation.stages() == (:canceled, :idle)
+}
+
+test "a run ends even if the arbiter is never reached" {
+  simulation = run([link(alice, bob, :cut), link(alice, :arbiter, :cut), :wait(u32.max_value())])
+  expect simulation.stages() == (:canceling, :idle)
+  expect simulation.timeouts(:initiator).size == 29
+}
+
+test "a repeated message is ignored, and doesn't put off a timeout" {
+  simulation = run([link(bob, alice, :cut), :wait(5), link(alice, bob, :repeat)])
+  expect simulation.trace.any(
+    entry => entry.time == 6 and entry.event is :delivered(_, :ignored(_))
+  )
+  expect simulation.timeouts(:responder) == [11]
+}
+
+test "an unused link has nothing to repeat" {
+  expect run([link(alice, bob, :repeat)]) fails :nothing_to_repeat(_)
+}
