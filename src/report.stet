@@ -1,0 +1,141 @@
+// Puts a finished simulation into words: what happened, who holds what, and the outcome.
+import ./arbiter { Refusal }
+import ./names { of_node, of_side, quoted, this_exchange }
+import ./party { Objection, Stage }
+import ./simulation { Event, Fault, Simulation }
+import ./tokens { Message, Side, Token }
+import ./world { Effect, World }
+
+// A token's text is only shown where it isn't `contract`.
+pub fn describe(simulation: Simulation, contract: Str) -> Text {
+  var lines: List<Text> = ["Contract {quoted(contract)}", ""]
+  for entry in simulation.trace {
+    lines.push("{"{entry.time}s".pad_start(5)}  {describe_event(entry.event, contract)}")
+  }
+
+  for side in Side.all { lines += [""] + holdings(simulation.world, side, contract) }
+  lines += [""] + rulings(simulation.world, contract)
+  lines += [""] + outcome(simulation.world)
+  lines.join("\n") + "\n"
+}
+
+fn describe_event(event: Event, contract: Str) -> Text {
+  match event {
+    :link_changed(link, fault) =>
+      "link {of_node(link.from)} to {of_node(link.to)} {describe_fault(fault)}"
+    :sent(sent) =>
+      "{of_node(sent.from)} sends {describe_message(sent.message, contract)} to {of_node(sent.to)}"
+    :lost(lost) => "the link loses {describe_message(lost.message, contract)}"
+    :delivered(sent, effect) =>
+      "{of_node(sent.to)} receives {describe_message(sent.message, contract)}{remark(effect)}"
+    :timed_out(side) => "{of_side(side)} times out"
+  }
+}
+
+fn describe_fault(fault: Fault) -> Text {
+  match fault {
+    :delay(seconds) => "takes {seconds}s"
+    :cut => "fails"
+    :mend => "works"
+    :repeat => "repeats"
+  }
+}
+
+fn remark(effect: Effect) -> Text {
+  match effect {
+    :kept | :ruled => ""
+    :ignored(objection) => ", and ignores it: {why_ignored(objection)}"
+    :refused(refusal) => ", and refuses: {why_refused(refusal)}"
+  }
+}
+
+table why_ignored(objection: Objection) -> Str {
+  :other_exchange => "it's from another exchange"
+  :other_text     => "it's on a different text"
+  :unexpected     => "it isn't expected now"
+}
+
+table why_refused(refusal: Refusal) -> Str {
+  :not_the_initiator => "only the initiator may cancel"
+  :different_deals   => "the promises don't match"
+  :not_a_request     => "that isn't a request"
+}
+
+fn describe_message(message: Message, contract: Str) -> Text {
+  message.tokens().map(token => describe_token(token, contract)).join(" and ")
+}
+
+fn describe_token(token: Token, contract: Str) -> Text {
+  var words: Text = match token {
+    :promise(side, _) => "{of_side(side)}'s promise"
+    :signature(side, _) => "{of_side(side)}'s signature"
+    :cancel_request(side, _) => "{of_side(side)}'s cancel-request"
+    :cancellation(_) => "arbiter's cancellation"
+    :completion(_) => "arbiter's completion"
+  }
+
+  if token.deal() is some(deal) and deal.text != contract { words += " on {quoted(deal.text)}" }
+  if token.exchange() != this_exchange { words += " from exchange {token.exchange()}" }
+  words
+}
+
+fn holdings(world: World, side: Side, contract: Str) -> List<Text> {
+  player = world.player(side)
+  tokens = player.evidence().map(token => describe_token(token, contract))
+  match player {
+    :honest(party) =>
+      listing("{of_side(side)} is honest, {status(party.stage())}, and holds", tokens)
+    :cheater(_) => listing(
+      "{of_side(side)} is cheating, and holds",
+      tokens + ["anything that {of_side(side)} cares to sign"],
+    )
+  }
+}
+
+table status(stage: Stage) -> Str {
+  :idle                                => "hasn't promised"
+  :offered or :canceling or :committed => "is still waiting"
+  :bound                               => "is bound"
+  :canceled                            => "is released"
+}
+
+fn rulings(world: World, contract: Str) -> List<Text> {
+  listing(
+    "arbiter has issued",
+    world.arbiter.rulings.map((_, token) => describe_token(token, contract)),
+  )
+}
+
+fn listing(heading: Str, items: [Text]) -> List<Text> {
+  if items.is_empty() { return ["{heading} nothing."] }
+  ["{heading}:"] + items.map(item => "  {item}")
+}
+
+// There's a line for each text that binds. It takes two cheaters to make more than one.
+fn outcome(world: World) -> List<Text> {
+  var texts = Set<Text>()
+  for side in Side.all {
+    for token in world.player(side).evidence() {
+      if token.deal() is some(deal) { texts.add(deal.text) }
+    }
+  }
+
+  lines = texts.filter_map(text => outcome_for(world, text))
+  if not lines.is_empty() { return lines }
+  is_open = Side.all.any(side => world.stage(side)?.is_waiting == true)
+  ["Neither holds a binding contract{if is_open { " so far" } else { "" }}."]
+}
+
+fn outcome_for(world: World, text: Str) -> Text? {
+  holders = Side.all.filter(side => world.has_contract(side, text))
+  holder = try holders.first()
+  if holders.size == 2 { return "Both hold a binding contract on {quoted(text)}." }
+  other = holder.other()
+  prospect = if world.is_honest(other) {
+    "will get it on reaching the arbiter"
+  } else {
+    "cheated, and isn't owed a copy"
+  }
+
+  "Only {of_side(holder)} holds a binding contract on {quoted(text)}. {of_side(other)} {prospect}."
+}

@@ -1,0 +1,81 @@
+import ./simulation { Action, Link }
+
+fn report(actions: [Action], responder_text: Str = "a deal") -> Text {
+  var simulation = Simulation.new(World.new(this_exchange, "a deal", responder_text))
+  for action in actions { simulation.apply(action) }
+  simulation.finish()
+  describe(simulation, "a deal")
+}
+
+test "a report has the trace, the evidence and the outcome" {
+  expect report([]) == """
+    Contract "a deal"
+
+       0s  alice sends alice's promise to bob
+       1s  bob receives alice's promise
+       1s  bob sends bob's promise to alice
+       2s  alice receives bob's promise
+       2s  alice sends alice's signature to bob
+       3s  bob receives alice's signature
+       3s  bob sends bob's signature to alice
+       4s  alice receives bob's signature
+
+    alice is honest, is bound, and holds:
+      alice's promise
+      bob's promise
+      alice's signature
+      bob's signature
+
+    bob is honest, is bound, and holds:
+      alice's promise
+      bob's promise
+      alice's signature
+      bob's signature
+
+    arbiter has issued nothing.
+
+    Both hold a binding contract on "a deal".
+
+    """
+}
+
+test "a report says why a message was ignored" {
+  expect report([], responder_text: "a steal") == """
+    Contract "a deal"
+
+       0s  alice sends alice's promise to bob
+       1s  bob receives alice's promise, and ignores it: it's on a different text
+      10s  alice times out
+      10s  alice sends alice's cancel-request to arbiter
+      11s  arbiter receives alice's cancel-request
+      11s  arbiter sends arbiter's cancellation to alice
+      12s  alice receives arbiter's cancellation
+
+    alice is honest, is released, and holds:
+      alice's promise
+      alice's cancel-request
+      arbiter's cancellation
+
+    bob is honest, hasn't promised, and holds nothing.
+
+    arbiter has issued:
+      arbiter's cancellation
+
+    Neither holds a binding contract.
+
+    """
+}
+
+test "an outcome that may still change says so" {
+  no_arbiter = Action.link(Link { from: :party(:initiator), to: :arbiter }, :cut)
+  no_reply = Action.link(Link { from: :party(:responder), to: :party(:initiator) }, :cut)
+  expect report([no_arbiter], responder_text: "a steal")
+    .ends_with("\nNeither holds a binding contract so far.\n")
+  expect report([no_arbiter, :wait(2), no_reply]).ends_with(
+    "\nOnly bob holds a binding contract on \"a deal\". alice will get it on reaching the arbiter.\n"
+  )
+}
+
+test "a contract's text can't add a line or control the terminal" {
+  expect quoted("a\n\"b\"\u{1b}[2J\u{202e}é") == `"a\n\"b\"\u001b[2J` + "\u{fffd}é\""
+}
