@@ -1,0 +1,128 @@
+// Reads a script, which has one statement on each line. README.md lists them.
+import json
+import scan
+import ./names
+import ./simulation { Action, Fault, Link }
+import ./tokens { Node, Side }
+
+pub data Script { contract: Text, own_copies: Map<Side, Text> = Map(), steps: List<Step> = [] }
+
+pub data Step { line: Int, action: Action }
+pub data ScriptError { line: Int, message: Text }
+
+type BadLine { message: Text }
+
+const needs_contract = `a script has to begin with: contract "TEXT"`
+
+pub fn Script.text_for(self, side: Side) -> Str { @own_copies.get(side) else @contract }
+
+pub fn parse(source: Str) -> Script {
+  var parsed: Script? = none
+  for index, text in source.lines() {
+    line = index + 1
+    {
+      words = split_words(text)
+      if words.is_empty() { continue }
+      if edit parsed is some(script) { script.add(line, words) } else { parsed = begin(words) }
+    } catch e {
+      fail ScriptError { line, message: e.message }
+    }
+  }
+
+  parsed else fail ScriptError { line: 1, message: needs_contract }
+}
+
+fn begin(words: [Str]) -> Script {
+  ["contract", text] = words else fail BadLine { message: needs_contract }
+  Script { contract: parse_text(text) }
+}
+
+fn Script.add(edit self, line: Int, words: [Str]) {
+  match words {
+    ["contract", ..] => fail BadLine { message: "a script has only one contract" }
+    [party, "reads", text] => {
+      side = parse_side(party)
+      if @own_copies.has(side) or not @steps.is_empty() {
+        fail BadLine { message: "a party reads its text once, just after the contract's line" }
+      }
+
+      @own_copies[side] = parse_text(text)
+    }
+    else => @steps.push(Step { line, action: parse_action(words) })
+  }
+}
+
+fn parse_action(words: [Str]) -> Action {
+  match words {
+    ["wait", time] => :wait(parse_seconds(time))
+    ["link", from, "to", to, ..] => :link(parse_link(from, to), parse_fault(words[4..]))
+    else => fail unexpected("a statement, such as: wait 5s", words.join(" "))
+  }
+}
+
+fn parse_link(from: Str, to: Str) -> Link {
+  link = Link { from: parse_node(from), to: parse_node(to) }
+  if link.from == link.to { fail BadLine { message: "{from} has no link to itself" } }
+  link
+}
+
+fn parse_fault(words: [Str]) -> Fault {
+  match words {
+    ["takes", time] => :delay(parse_seconds(time))
+    ["fails"] => :cut
+    ["works"] => :mend
+    ["repeats"] => :repeat
+    else => fail unexpected("takes TIME, fails, works or repeats", words.join(" "))
+  }
+}
+
+fn find_side(word: Str) -> Side? { Side.all.first_where(side => names.of_side(side) == word) }
+
+fn parse_side(word: Str) -> Side { find_side(word) else fail unexpected("alice or bob", word) }
+
+fn parse_node(word: Str) -> Node {
+  if word == names.of_node(:arbiter) { return :arbiter }
+  :party(find_side(word) else fail unexpected("alice, bob or arbiter", word))
+}
+
+fn parse_seconds(word: Str) -> u32 {
+  if word.strip_suffix("s")?.to_u64() is some(number) and u32.of(number) is some(seconds) {
+    return seconds
+  }
+
+  fail unexpected("a time from 0s to {u32.max_value()}s", word)
+}
+
+fn parse_text(word: Str) -> Text {
+  json.try_decode<Text>(word)
+    else fail unexpected("a text in double quotes, escaped as in JSON", word)
+}
+
+fn unexpected(wanted: Str, found: Str) -> BadLine {
+  BadLine { message: "expected {wanted}, but found {if found == "" { "nothing" } else { found }}" }
+}
+
+const word_end = ascii_set(" \t#")
+const quote_or_escape = ascii_set("\"\\")
+
+// Splits a line at its spaces, and drops its comment. A text in quotes is one word, with its
+// quotes.
+fn split_words(line: Str) -> List<Str> {
+  var scanner = scan.new(line, scan.Comments { line: "#" }), words = List<Str>()
+  while scanner.skip_to_token() is not none {
+    start = scanner.offset()
+    if scanner.eat("\"") { skip_text(edit scanner) } else { _ = scanner.eat_until_one_of(word_end) }
+    words.push(scanner.text_since(start))
+  }
+
+  words
+}
+
+fn skip_text(edit scanner: scan.Scanner) {
+  loop {
+    _ = scanner.eat_until_one_of(quote_or_escape)
+    if scanner.eat("\"") { return }
+    if not scanner.eat("\\") { fail BadLine { message: "the text has no closing quote" } }
+    _ = scanner.next()
+  }
+}

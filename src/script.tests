@@ -1,0 +1,58 @@
+fn actions(lines: Str) -> List<Action> {
+  parse("contract \"a deal\"\n{lines}").steps.map(step => step.action)
+}
+
+// Returns the message for a mistake in the line after the contract's.
+fn mistake(line: Str) -> Text {
+  _ = actions(line) catch e {
+    return if e.line == 2 { e.message } else { "at line {e.line}" }
+  }
+
+  "none"
+}
+
+test "comments and blank lines are skipped, but counted" {
+  script = parse("# A sale.\r\n\r\n  contract \"#1\"  # The first.\r\n\twait 3s# Soon.")
+  expect script == Script { contract: "#1", steps: [Step { line: 4, action: :wait(3) }] }
+}
+
+test "any text can be a contract" (text: Text) {
+  expect parse("contract {json.quote(text)}").contract == text
+}
+
+test "a party may read a different text" {
+  script = parse("contract \"a deal\"\nbob reads \"a steal\"")
+  expect script.text_for(:initiator) == "a deal" and script.text_for(:responder) == "a steal"
+}
+
+test "each fault of a link is read" {
+  (words, fault) = each(
+    ("takes 4294967295s", Fault.delay(u32.max_value())),
+    ("fails", :cut),
+    ("works", :mend),
+    ("repeats", :repeat),
+  )
+  expect actions("link arbiter to bob {words}")
+    == [Action.link(Link { from: :arbiter, to: :party(:responder) }, fault)]
+}
+
+test "a script begins with its contract" {
+  expect parse(each("", "# Nothing.", "wait 1s", "contract")) fails ScriptError { line: 1, .. }
+}
+
+test "a mistake is explained" {
+  expect mistake("dance") == "expected a statement, such as: wait 5s, but found dance"
+  time = each("5", "-1s", "1.5s", "s", "4294967296s")
+  expect mistake("wait {time}") == "expected a time from 0s to 4294967295s, but found {time}"
+  expect mistake("link eve to bob fails") == "expected alice, bob or arbiter, but found eve"
+  expect mistake("link bob to bob fails") == "bob has no link to itself"
+  expect mistake("link alice to bob")
+    == "expected takes TIME, fails, works or repeats, but found nothing"
+  expect mistake(`contract "again"`) == "a script has only one contract"
+  expect mistake(`arbiter reads "x"`) == "expected alice or bob, but found arbiter"
+  expect mistake(`bob reads "x\"`) == "the text has no closing quote"
+  expect mistake("bob reads x")
+    == "expected a text in double quotes, escaped as in JSON, but found x"
+  expect mistake("wait 1s\nbob reads \"x\"") == "at line 3"
+  expect mistake("bob reads \"x\"\nbob reads \"y\"") == "at line 3"
+}
