@@ -35,6 +35,8 @@ fn play(source: Str) -> Text {
 fn explain(mistake: Mistake) -> Text {
   match mistake {
     :nothing_to_repeat(link) => "{of_node(link.from)} has sent {of_node(link.to)} nothing to repeat"
+    :is_down(node) => "{of_node(node)} is down"
+    :is_up(node) => "{of_node(node)} hasn't crashed"
   }
 }
 

@@ -3,6 +3,8 @@ import tasks
 import server/scenarios { CommandResult, run_command, start_command }
 
 const slow_promise: [u8] = embed "../examples/slow-promise.txt"
+const arbiter_crash: [u8] = embed "../examples/arbiter-crash.txt"
+const late_restart: [u8] = embed "../examples/late-restart.txt"
 
 fn with_tool(scene: fn()) {
   scenarios.run(main, autostart: false, files: [("deal", "contract \"a deal\"\n")], scene)
@@ -27,6 +29,8 @@ test "a mistake has its exit code, and prints no report" with scenarios {
     expect run_command("") == failure(1, `line 1: a script has to begin with: contract "TEXT"`)
     expect run_command("", input: "contract \"a\"\nlink bob to alice repeats")
       == failure(1, "line 2: bob has sent alice nothing to repeat")
+    expect run_command("", input: "contract \"a\"\nbob restarts")
+      == failure(1, "line 2: bob hasn't crashed")
     scenarios.write_file("binary", [u8(0xff)])
     expect run_command("binary") == failure(1, "the script isn't UTF-8")
     expect run_command("--help").stdout.contains("usage")
@@ -49,6 +53,20 @@ test "a slow promise releases both" {
     "11s  alice receives bob's promise, and ignores it: it isn't expected now\n"
   )
   expect played.ends_with("\nNeither holds a binding contract.\n")
+}
+
+test "an arbiter that crashed stands by its ruling" {
+  played = play_example(arbiter_crash)
+  expect played.contains("11s  arbiter crashes before sending arbiter's cancellation\n")
+  expect played.contains("32s  arbiter sends arbiter's cancellation to bob\n")
+  expect played.ends_with("\nNeither holds a binding contract.\n")
+}
+
+test "a party that restarts late still gets the contract" {
+  played = play_example(late_restart)
+  expect played.contains("4s  alice is down, and misses bob's signature\n")
+  expect played.contains("3614s  alice receives arbiter's completion\n")
+  expect played.contains("\nBoth hold a binding contract")
 }
 
 // Changes one byte of a valid script, or cuts it off there.

@@ -29,6 +29,12 @@ fn describe_event(event: Event, contract: Str) -> Text {
     :delivered(sent, effect) =>
       "{of_node(sent.to)} receives {describe_message(sent.message, contract)}{remark(effect)}"
     :timed_out(side) => "{of_side(side)} times out"
+    :crashed(node, none) => "{of_node(node)} crashes"
+    :crashed(node, some(unsent)) =>
+      "{of_node(node)} crashes before sending {describe_message(unsent, contract)}"
+    :missed(sent) =>
+      "{of_node(sent.to)} is down, and misses {describe_message(sent.message, contract)}"
+    :restarted(node) => "{of_node(node)} restarts"
   }
 }
 

@@ -56,6 +56,9 @@ fn parse_action(words: [Str]) -> Action {
   match words {
     ["wait", time] => :wait(parse_seconds(time))
     ["link", from, "to", to, ..] => :link(parse_link(from, to), parse_fault(words[4..]))
+    [node, "crashes"] => :crash(parse_node(node))
+    [node, "crashes", "before", "sending"] => :crash_before_sending(parse_node(node))
+    [node, "restarts"] => :restart(parse_node(node))
     else => fail unexpected("a statement, such as: wait 5s", words.join(" "))
   }
 }

@@ -1,6 +1,6 @@
-// Adds a clock and a faulty network to a World. This only chooses which of the World's steps comes
-// next, so it can't break what's proved of them.
-import ./tokens { Envelope, Node, Side }
+// Adds a clock, a faulty network and crashes to a World. This only chooses which of the World's
+// steps comes next, so it can't break what's proved of them.
+import ./tokens { Envelope, Message, Node, Side }
 import ./world { Effect, World }
 
 // Times are in seconds.
@@ -16,10 +16,15 @@ pub type Fault =
   | mend
   | repeat  // The latest message is sent again.
 
-pub type Action = wait(u32) | link(Link, Fault)
+pub type Action =
+  | wait(u32)
+  | link(Link, Fault)
+  | crash(Node)
+  | crash_before_sending(Node)  // It saves its next step, and crashes before it sends the message.
+  | restart(Node)
 
 // Why an action can't be taken.
-pub type Mistake = nothing_to_repeat(Link)
+pub type Mistake = nothing_to_repeat(Link) | is_down(Node) | is_up(Node)
 
 pub type Event =
   | link_changed(Link, Fault)
@@ -27,6 +32,9 @@ pub type Event =
   | lost(Envelope)
   | delivered(Envelope, Effect)
   | timed_out(Side)
+  | crashed(Node, unsent: Message?)
+  | missed(Envelope)  // It arrived while its node was down.
+  | restarted(Node)
 
 pub data Entry { time: Int, event: Event }
 
@@ -37,6 +45,8 @@ type Timer { due: Int, patience: Int = first_patience }
 pub type Simulation {
   pub readonly world: World,
   pub readonly trace: List<Entry> = [],
+  pub readonly down: Set<Node> = Set(),
+  about_to_crash: Set<Node> = Set(),
   now: Int = 0,
   links: Map<Link, LinkState> = Map(),
   in_flight: Heap<Flight> = Heap(),
@@ -46,7 +56,7 @@ pub type Simulation {
 // The initiator starts when the clock first runs, so that faults can be set up before then.
 pub fn Simulation.new(take world: World) -> Simulation {
   var simulation = Simulation { world }
-  simulation.timers[:initiator] = Timer { due: 0 }
+  simulation.reset_timer(:initiator)
   simulation
 }
 
@@ -58,6 +68,15 @@ pub fn Simulation.apply(edit self, action: Action) {
       @now = end
     }
     :link(link, fault) => @disturb(link, fault)
+    :crash(node) => {
+      @check_is_up(node)
+      @crash(node, unsent: none)
+    }
+    :crash_before_sending(node) => {
+      @check_is_up(node)
+      @about_to_crash.add(node)
+    }
+    :restart(node) => @restart(node)
   }
 }
 
@@ -86,6 +105,7 @@ fn Simulation.advance(edit self, time: Int, may_retry: Bool) {
 fn arrives_first(a: Flight, b: Flight) -> Bool { (a.arrival, a.sequence) < (b.arrival, b.sequence) }
 
 fn Simulation.arrive(edit self, envelope: Envelope) {
+  if @down.has(envelope.to) { return @record(:missed(envelope)) }
   delivery = @world.deliver(envelope)
   @record(:delivered(envelope, delivery.effect))
   if envelope.to is :party(side) and delivery.effect == :kept { @reset_timer(side) }
@@ -110,7 +130,10 @@ fn Simulation.wake(edit self, side: Side, may_retry: Bool) {
 }
 
 fn Simulation.reset_timer(edit self, side: Side) {
-  if @world.stage(side) is some(stage) and stage.is_waiting {
+  stage = @world.stage(side)
+  if side == :initiator and stage == :idle {
+    @timers[side] = Timer { due: @now }
+  } else if stage?.is_waiting == true {
     @timers[side] = Timer { due: @now + first_patience }
   } else {
     _ = @timers.swap_remove(side)
@@ -119,6 +142,7 @@ fn Simulation.reset_timer(edit self, side: Side) {
 
 fn Simulation.send(edit self, outgoing: Envelope?) {
   envelope = outgoing else return
+  if @about_to_crash.has(envelope.from) { return @crash(envelope.from, envelope.message) }
   @record(:sent(envelope))
   @carry(envelope)
 }
@@ -146,6 +170,24 @@ fn Simulation.disturb(edit self, link: Link, fault: Fault) {
 
   @record(:link_changed(link, fault))
   if repeated is some(envelope) { @carry(envelope) }
+}
+
+fn Simulation.check_is_up(self, node: Node) {
+  if @down.has(node) { fail Mistake.is_down(node) }
+}
+
+// A node keeps what it has saved, which is all that the World has of it. It loses its timer.
+fn Simulation.crash(edit self, node: Node, unsent: Message?) {
+  @down.add(node)
+  @about_to_crash.swap_remove(node)
+  if node is :party(side) { _ = @timers.swap_remove(side) }
+  @record(:crashed(node, unsent))
+}
+
+fn Simulation.restart(edit self, node: Node) {
+  if not @down.swap_remove(node) { fail Mistake.is_up(node) }
+  if node is :party(side) { @reset_timer(side) }
+  @record(:restarted(node))
 }
 
 fn Simulation.record(edit self, take event: Event) { @trace.push(Entry { time: @now, event }) }

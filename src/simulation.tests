@@ -76,3 +76,35 @@ test "a repeated message is ignored, and doesn't put off a timeout" {
 test "an unused link has nothing to repeat" {
   expect run([link(alice, bob, :repeat)]) fails :nothing_to_repeat(_)
 }
+
+test "both are bound whenever a party crashes, once it restarts" {
+  node = each(alice, bob)
+  simulation = run([:wait(each(2, 3, 4)), :crash(node), :wait(1000), :restart(node)])
+  expect simulation.stages() == (:bound, :bound)
+}
+
+test "a party that's down does nothing" {
+  simulation = run([:wait(2), :crash(alice), :wait(1000)])
+  expect simulation.stages() == (:committed, :bound)
+  expect simulation.timeouts(:initiator).is_empty()
+}
+
+test "an initiator that was down from the outset starts when it comes up" {
+  simulation = run([:crash(alice), :wait(50), :restart(alice)])
+  expect simulation.stages() == (:bound, :bound) and simulation.now == 54
+}
+
+test "an initiator that crashed before sending its signature remembers it, and doesn't cancel" {
+  simulation = run([:wait(1), :crash_before_sending(alice), :wait(1), :restart(alice)])
+  expect simulation.timeouts(:initiator) == [12]
+  expect not simulation.world.sent.any(sent => sent.message is :single(:cancel_request(_, _)))
+  expect simulation.stages() == (:bound, :bound)
+}
+
+test "a node can only crash while it's up, and restart while it's down" {
+  node = each(alice, :arbiter)
+  expect run([:crash(node), each(Action.crash(node), :crash_before_sending(node))]) fails :is_down(
+    _
+  )
+  expect run([:crash_before_sending(node), :restart(node)]) fails :is_up(_)
+}
