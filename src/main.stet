@@ -5,7 +5,7 @@
 import cli
 import io
 import system
-import ./names { of_node }
+import ./names { of_node, of_side }
 import ./report
 import ./script { ScriptError }
 import ./simulation { Mistake, Simulation }
@@ -37,6 +37,8 @@ fn explain(mistake: Mistake) -> Text {
     :nothing_to_repeat(link) => "{of_node(link.from)} has sent {of_node(link.to)} nothing to repeat"
     :is_down(node) => "{of_node(node)} is down"
     :is_up(node) => "{of_node(node)} hasn't crashed"
+    :is_honest(side) => "{of_side(side)} follows the rules until: {of_side(side)} cheats"
+    :is_cheating(side) => "{of_side(side)} is already cheating"
   }
 }
 

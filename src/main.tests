@@ -5,6 +5,9 @@ import server/scenarios { CommandResult, run_command, start_command }
 const slow_promise: [u8] = embed "../examples/slow-promise.txt"
 const arbiter_crash: [u8] = embed "../examples/arbiter-crash.txt"
 const late_restart: [u8] = embed "../examples/late-restart.txt"
+const bob_vanishes: [u8] = embed "../examples/bob-vanishes.txt"
+const swapped_text: [u8] = embed "../examples/swapped-text.txt"
+const cancel_then_sign: [u8] = embed "../examples/cancel-then-sign.txt"
 
 fn with_tool(scene: fn()) {
   scenarios.run(main, autostart: false, files: [("deal", "contract \"a deal\"\n")], scene)
@@ -69,9 +72,44 @@ test "a party that restarts late still gets the contract" {
   expect played.contains("\nBoth hold a binding contract")
 }
 
+test "vanishing with a signature gains nothing" {
+  played = play_example(bob_vanishes)
+  expect played.contains("14s  alice receives arbiter's completion\n")
+  expect played.contains("\nBoth hold a binding contract")
+}
+
+test "swapping the text gains nothing" {
+  played = play_example(swapped_text)
+  expect played.contains("and ignores it: it's on a different text\n")
+  expect played.contains("and refuses: the promises don't match\n")
+  expect played.contains(
+    "bob can't forge alice's promise on \"Alice sells Bob her bicycle for $8\""
+  )
+  expect played.ends_with("\nNeither holds a binding contract.\n")
+}
+
+test "canceling and then signing gains nothing" {
+  played = play_example(cancel_then_sign)
+  expect played.contains("\narbiter has issued:\n  arbiter's cancellation\n")
+  expect played.contains("\nBoth hold a binding contract")
+}
+
+test "a cheater that signs and stops listening may be left with nothing" {
+  played = play("""
+    contract "a deal"
+    wait 1s
+    alice cheats
+    alice sends alice's signature to bob
+    alice crashes
+    """)
+  expect played.ends_with(
+    "\nOnly bob holds a binding contract on \"a deal\". alice cheated, and isn't owed a copy.\n"
+  )
+}
+
 // Changes one byte of a valid script, or cuts it off there.
 test "a damaged script doesn't hang the program, or make it panic" (position: u16, new_byte: u8?) {
-  var input = copy slow_promise
+  var input = copy each(slow_promise, arbiter_crash, swapped_text)
   index = Int(position) % input.size
   if new_byte is some(byte) { input[index] = byte } else { input.truncate(index) }
   _ = tasks.isolated(

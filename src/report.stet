@@ -35,6 +35,9 @@ fn describe_event(event: Event, contract: Str) -> Text {
     :missed(sent) =>
       "{of_node(sent.to)} is down, and misses {describe_message(sent.message, contract)}"
     :restarted(node) => "{of_node(node)} restarts"
+    :began_cheating(side) => "{of_side(side)} stops following the rules"
+    :failed_to_forge(side, token) =>
+      "{of_side(side)} can't forge {describe_token(token, contract)}, and sends nothing"
   }
 }
 

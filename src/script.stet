@@ -3,7 +3,7 @@ import json
 import scan
 import ./names
 import ./simulation { Action, Fault, Link }
-import ./tokens { Node, Side }
+import ./tokens { Deal, Message, Node, Side, Token }
 
 pub data Script { contract: Text, own_copies: Map<Side, Text> = Map(), steps: List<Step> = [] }
 
@@ -48,17 +48,23 @@ fn Script.add(edit self, line: Int, words: [Str]) {
 
       @own_copies[side] = parse_text(text)
     }
-    else => @steps.push(Step { line, action: parse_action(words) })
+    else => @steps.push(Step { line, action: parse_action(words, @contract) })
   }
 }
 
-fn parse_action(words: [Str]) -> Action {
+fn parse_action(words: [Str], contract: Str) -> Action {
   match words {
     ["wait", time] => :wait(parse_seconds(time))
     ["link", from, "to", to, ..] => :link(parse_link(from, to), parse_fault(words[4..]))
     [node, "crashes"] => :crash(parse_node(node))
     [node, "crashes", "before", "sending"] => :crash_before_sending(parse_node(node))
     [node, "restarts"] => :restart(parse_node(node))
+    [party, "cheats"] => :cheat(parse_side(party))
+    [party, "sends", .., "to", to] => :send_by_hand(
+      parse_side(party),
+      parse_link(party, to).to,
+      parse_message(words[2..words.size - 2], contract),
+    )
     else => fail unexpected("a statement, such as: wait 5s", words.join(" "))
   }
 }
@@ -77,6 +83,38 @@ fn parse_fault(words: [Str]) -> Fault {
     ["repeats"] => :repeat
     else => fail unexpected("takes TIME, fails, works or repeats", words.join(" "))
   }
+}
+
+fn parse_message(words: [Str], contract: Str) -> Message {
+  at = words.find_where(word => word == "and") else return :single(parse_token(words, contract))
+  :pair(parse_token(words[..at], contract), parse_token(words[at + 1..], contract))
+}
+
+// Reads: AUTHOR's KIND [on "TEXT"] [from exchange NUMBER]
+fn parse_token(words: [Str], contract: Str) -> Token {
+  var rest = words, deal = Deal { exchange: names.this_exchange, text: contract }
+  if rest is [.., "from", "exchange", number] {
+    deal.exchange = number.to_int() else fail unexpected("an exchange's number", number)
+    rest = rest[..rest.size - 3]
+  }
+
+  if rest is [_, "promise" | "signature" | "completion", "on", text] {
+    deal.text = parse_text(text)
+    rest = rest[..2]
+  }
+
+  if rest is [owner, kind] and owner.strip_suffix("'s") is some(author) {
+    match (parse_node(author), kind) {
+      (:party(side), "promise") => return :promise(side, deal)
+      (:party(side), "signature") => return :signature(side, deal)
+      (:party(side), "cancel-request") => return :cancel_request(side, deal.exchange)
+      (:arbiter, "cancellation") => return :cancellation(deal.exchange)
+      (:arbiter, "completion") => return :completion(deal)
+      else => {}
+    }
+  }
+
+  fail unexpected("a token, such as: bob's promise", words.join(" "))
 }
 
 fn find_side(word: Str) -> Side? { Side.all.first_where(side => names.of_side(side) == word) }

@@ -56,3 +56,32 @@ test "a mistake is explained" {
   expect mistake("wait 1s\nbob reads \"x\"") == "at line 3"
   expect mistake("bob reads \"x\"\nbob reads \"y\"") == "at line 3"
 }
+
+test "a cheater can name any token" {
+  deal = Deal { exchange: 1, text: "a deal" }
+  (words, message) = each(
+    ("alice's promise", Message.single(:promise(:initiator, deal))),
+    ("bob's cancel-request", :single(:cancel_request(:responder, 1))),
+    ("arbiter's cancellation from exchange 7", :single(:cancellation(7))),
+    (
+      `arbiter's completion on "to" from exchange 0`,
+      :single(:completion(Deal { exchange: 0, text: "to" })),
+    ),
+    (
+      `bob's signature on "and" and alice's promise`,
+      :pair(:signature(:responder, Deal { ..deal, text: "and" }), :promise(:initiator, deal)),
+    ),
+  )
+  expect actions("bob sends {words} to arbiter")
+    == [Action.send_by_hand(:responder, :arbiter, message)]
+}
+
+test "a token that can't exist is a mistake" {
+  token = each("promise", "bob's completion", "arbiter's promise", `bob's cancel-request on "x"`)
+  expect mistake("bob sends {token} to alice")
+    == "expected a token, such as: bob's promise, but found {token}"
+  expect mistake("bob sends to alice")
+    == "expected a token, such as: bob's promise, but found nothing"
+  expect mistake("bob sends bob's promise to bob") == "bob has no link to itself"
+  expect mistake("arbiter cheats") == "expected alice or bob, but found arbiter"
+}

@@ -1,6 +1,6 @@
 // Adds a clock, a faulty network and crashes to a World. This only chooses which of the World's
 // steps comes next, so it can't break what's proved of them.
-import ./tokens { Envelope, Message, Node, Side }
+import ./tokens { Envelope, Message, Node, Side, Token }
 import ./world { Effect, World }
 
 // Times are in seconds.
@@ -22,9 +22,16 @@ pub type Action =
   | crash(Node)
   | crash_before_sending(Node)  // It saves its next step, and crashes before it sends the message.
   | restart(Node)
+  | cheat(Side)
+  | send_by_hand(Side, to: Node, Message)
 
 // Why an action can't be taken.
-pub type Mistake = nothing_to_repeat(Link) | is_down(Node) | is_up(Node)
+pub type Mistake =
+  | nothing_to_repeat(Link)
+  | is_down(Node)
+  | is_up(Node)
+  | is_honest(Side)
+  | is_cheating(Side)
 
 pub type Event =
   | link_changed(Link, Fault)
@@ -35,6 +42,8 @@ pub type Event =
   | crashed(Node, unsent: Message?)
   | missed(Envelope)  // It arrived while its node was down.
   | restarted(Node)
+  | began_cheating(Side)
+  | failed_to_forge(Side, Token)
 
 pub data Entry { time: Int, event: Event }
 
@@ -77,6 +86,8 @@ pub fn Simulation.apply(edit self, action: Action) {
       @about_to_crash.add(node)
     }
     :restart(node) => @restart(node)
+    :cheat(side) => @cheat(side)
+    :send_by_hand(side, to, message) => @send_by_hand(side, to, message)
   }
 }
 
@@ -188,6 +199,24 @@ fn Simulation.restart(edit self, node: Node) {
   if not @down.swap_remove(node) { fail Mistake.is_up(node) }
   if node is :party(side) { @reset_timer(side) }
   @record(:restarted(node))
+}
+
+fn Simulation.cheat(edit self, side: Side) {
+  if not @world.is_honest(side) { fail Mistake.is_cheating(side) }
+  @world.corrupt(side)
+  @reset_timer(side)
+  @record(:began_cheating(side))
+}
+
+// Trying to forge a token is part of the story, and not a mistake in the script.
+fn Simulation.send_by_hand(edit self, side: Side, to: Node, message: Message) {
+  if @world.is_honest(side) { fail Mistake.is_honest(side) }
+  @check_is_up(:party(side))
+  envelope = @world.send_by_hand(side, to, message) catch forgery {
+    return @record(:failed_to_forge(side, forgery.token))
+  }
+
+  @send(envelope)
 }
 
 fn Simulation.record(edit self, take event: Event) { @trace.push(Entry { time: @now, event }) }

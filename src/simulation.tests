@@ -108,3 +108,15 @@ test "a node can only crash while it's up, and restart while it's down" {
   )
   expect run([:crash_before_sending(node), :restart(node)]) fails :is_up(_)
 }
+
+test "only a cheater that's up can send by hand" {
+  send = Action.send_by_hand(:responder, alice, :single(:promise(:responder, bicycle)))
+  expect run([send]) fails :is_honest(:responder)
+  expect run([:cheat(:responder), :crash(bob), send]) fails :is_down(_)
+  expect run([:cheat(:responder), :cheat(:responder)]) fails :is_cheating(:responder)
+}
+
+test "a cheater does nothing by itself" {
+  expect run([:cheat(:initiator)]).world.sent.is_empty()
+  expect run([:wait(1), :cheat(:initiator), :wait(100)]).timeouts(:initiator).is_empty()
+}
