@@ -1,0 +1,154 @@
+// Plays generated stories, and judges each from its printed report, as a user would. This covers
+// what the proofs leave out: the timers, the links, the crashes and the wording.
+import random
+import ./report
+import ./samples { bargain, bicycle, other_bicycle }
+import ./simulation { Action, Fault, Link, Simulation }
+import ./tokens { Deal, Message, Node, Side, Token }
+import ./world { World }
+
+const nodes: List<Node> = [:party(:initiator), :party(:responder), :arbiter]
+
+// Times cluster around a message's delay and a party's patience, where the races are.
+fn any_time(edit rng: random.Rng) -> u32 { pick(edit rng, [u32(0), 1, 1, 1, 2, 8, 9, 10, 11, 30]) }
+
+fn pick<T: Copy>(edit rng: random.Rng, choices: [T]) -> T { choices[rng.below(choices.size)] }
+
+fn any_message(edit rng: random.Rng) -> Message {
+  side = pick(edit rng, Side.all)
+  deals: List<Deal> = [bicycle, bicycle, bicycle, bicycle, bargain, other_bicycle]
+  deal = pick(edit rng, deals)
+  other_deal = pick(edit rng, deals)
+  messages: List<Message> = [
+    :single(:promise(side, deal)),
+    :single(:signature(side, deal)),
+    :single(:cancel_request(side, deal.exchange)),
+    :single(pick(edit rng, [Token.cancellation(deal.exchange), :completion(deal)])),
+    :pair(:promise(side, deal), :promise(side.other(), other_deal)),
+  ]
+  pick(edit rng, messages)
+}
+
+fn any_action(edit rng: random.Rng, cheaters: [Side]) -> Action {
+  from = pick(edit rng, nodes)
+  to = pick(edit rng, nodes.filter(node => node != from))
+  time = any_time(edit rng)
+  match rng.below(10) {
+    0 | 1 => :link(Link { from, to }, pick(edit rng, [Fault.delay(time), :cut, :mend, :repeat]))
+    2 => pick(edit rng, [Action.crash(from), :crash_before_sending(from), :restart(from)])
+    3..=7 if from is :party(side) and cheaters.has(side) => if rng.below(4) == 0 {
+      :cheat(side)
+    } else {
+      :send_by_hand(side, to, any_message(edit rng))
+    }
+    else => :wait(time)
+  }
+}
+
+// In the end, every node is up and every link to or from the arbiter works.
+fn repair(edit simulation: Simulation) {
+  for side in Side.all {
+    simulation.apply(:link(Link { from: :party(side), to: :arbiter }, :mend))
+    simulation.apply(:link(Link { from: :arbiter, to: :party(side) }, :mend))
+  }
+
+  // Crashing now forestalls a crash that's still to come.
+  for node in nodes {
+    if not simulation.down.has(node) { simulation.apply(:crash(node)) }
+    simulation.apply(:restart(node))
+  }
+}
+
+fn story(seed: u64, cheaters: [Side]) -> Text {
+  var rng = random.new(seed)
+  responder_text = if rng.below(8) == 0 { bargain.text } else { bicycle.text }
+  var simulation = Simulation.new(World.new(1, bicycle.text, responder_text))
+
+  // An action that makes no sense just then, such as restarting a running node, is left out.
+  for _ in 0..rng.below(60) {
+    simulation.apply(any_action(edit rng, cheaters)) catch _ {}
+  }
+
+  repair(edit simulation)
+  simulation.finish()
+
+  // No deal has an empty text, so every token is printed with its own.
+  report.describe(simulation, "")
+}
+
+// One party's paragraph of the report.
+type Holdings { heading: Text, tokens: List<Text> }
+
+fn holdings(printed: Str, name: Str) -> Holdings {
+  paragraph = printed.split_text("\n\n").first_where(part => part.starts_with("{name} is "))
+    else panic("each party has a paragraph")
+  lines = paragraph.lines()
+  Holdings { heading: lines[0], tokens: lines[1..].map(line => "{line.trim()}") }
+}
+
+fn Holdings.is_honest(self) -> Bool { @heading.contains(" is honest,") }
+
+fn Holdings.shows_contract(self, text: Str) -> Bool {
+  @tokens.has("arbiter's completion on \"{text}\"") or ["alice", "bob"].all(name => {
+    @tokens.has("{name}'s signature on \"{text}\"")
+      or @tokens.has("anything that {name} cares to sign")
+  })
+}
+
+fn judge(printed: Str) {
+  lines = printed.lines()
+  rulings =
+    lines.filter(line => line.contains("arbiter sends") and not line.contains("from exchange"))
+  expect not (rulings.any(line => line.contains("cancellation"))
+    and rulings.any(line => line.contains("completion")))
+
+  parties = [holdings(printed, "alice"), holdings(printed, "bob")]
+  for party in parties { expect not party.heading.contains("waiting") }
+  var contracts = 0
+  for text in [bicycle.text, bargain.text] {
+    holders = parties.count(party => party.shows_contract(text))
+    expect printed.contains("Both hold a binding contract on \"{text}\"") == (holders == 2)
+    expect printed.contains(" holds a binding contract on \"{text}\"") == (holders == 1)
+    if holders == 0 { continue }
+    contracts += 1
+    for name, party in Map.of_pairs([("alice", parties[0]), ("bob", parties[1])]) {
+      if not party.is_honest() { continue }
+      expect party.shows_contract(text) and party.heading.contains("is bound")
+      expect party.tokens.has("{name}'s promise on \"{text}\"")
+    }
+  }
+
+  expect printed.ends_with("Neither holds a binding contract.\n") == (contracts == 0)
+}
+
+const casts: List<List<Side>> = [[], [:initiator], [:responder], [:initiator, :responder]]
+
+test "every story ends fairly once the arbiter can be reached" (seed: u64) {
+  for cheaters in casts { judge(story(seed, cheaters)) }
+}
+
+test "the stories reach the cases that matter" {
+  var all = ""
+  for seed in 0..300 {
+    for cheaters in casts {
+      printed = story(u64(seed), cheaters)
+      judge(printed)
+      all += printed
+    }
+  }
+
+  for phrase in [
+    "Both hold",
+    "Only alice holds",
+    "Only bob holds",
+    "Neither holds",
+    "can't forge",
+    "the promises don't match",
+    "only the initiator may cancel",
+    "it's from another exchange",
+    "arbiter crashes before sending arbiter's completion",
+    "bob sends arbiter's completion",
+  ] {
+    expect all.contains(phrase)
+  }
+}
