@@ -15,7 +15,7 @@ pub proof fn bound_only_as_promised(world: World, honest: Side, holder: Side, te
   require world.has_contract(holder, text)
 
   claim if world.player(honest) is :honest(party) {
-    party.deal.text == text and party.evidence.has(:promise(honest, party.deal))
+    party.deal.text.value == text and party.evidence.has(:promise(honest, party.deal))
   }
 }
 
@@ -74,7 +74,7 @@ pub fn works_without_arbiter(exchange: Int, text: Text) -> Bool {
   claim result
 
   var world = World.new(exchange, text, text)
-  spec deal = Deal { exchange, text }
+  spec deal = Deal.new(exchange, text)
   first = world.start() else return false
   prove first.to == :party(:responder) and first.message == :single(:promise(:initiator, deal))
   prove world.stage(:initiator) == :offered and world.stage(:responder) == :idle

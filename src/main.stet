@@ -29,7 +29,7 @@ fn play(source: Str) -> Text {
   }
 
   simulation.finish()
-  report.describe(simulation, parsed.contract)
+  report.describe(simulation, parsed.contract.text.value)
 }
 
 fn explain(mistake: Mistake) -> Text {

@@ -7,27 +7,29 @@ fn Party.reply(edit self, token: Token) -> Message? {
 }
 
 fn offered() -> Party {
-  var initiator = Party.new(:initiator, bicycle)
+  var initiator = Party.new(:initiator, bicycle())
   _ = initiator.start()
   initiator
 }
 
 fn committed(side: Side) -> Party {
-  var party = if side == :initiator { offered() } else { Party.new(:responder, bicycle) }
-  _ = party.reply(:promise(side.other(), bicycle))
+  var party = if side == :initiator { offered() } else { Party.new(:responder, bicycle()) }
+  _ = party.reply(:promise(side.other(), bicycle()))
   party
 }
 
 test "the parties swap promises, and then signatures" {
-  var initiator = Party.new(:initiator, bicycle), responder = Party.new(:responder, bicycle)
+  var initiator = Party.new(:initiator, bicycle()), responder = Party.new(:responder, bicycle())
   expect responder.start() is none
-  expect initiator.start()?.message == :single(:promise(:initiator, bicycle))
+  expect initiator.start()?.message == :single(:promise(:initiator, bicycle()))
   expect initiator.start() is none
-  expect responder.reply(:promise(:initiator, bicycle)) == :single(:promise(:responder, bicycle))
-  expect initiator.reply(:promise(:responder, bicycle)) == :single(:signature(:initiator, bicycle))
-  expect responder.reply(:signature(:initiator, bicycle))
-    == :single(:signature(:responder, bicycle))
-  expect initiator.reply(:signature(:responder, bicycle)) is none
+  expect responder.reply(:promise(:initiator, bicycle()))
+    == :single(:promise(:responder, bicycle()))
+  expect initiator.reply(:promise(:responder, bicycle()))
+    == :single(:signature(:initiator, bicycle()))
+  expect responder.reply(:signature(:initiator, bicycle()))
+    == :single(:signature(:responder, bicycle()))
+  expect initiator.reply(:signature(:responder, bicycle())) is none
   expect initiator.stage() == :bound and responder.stage() == :bound
   expect initiator.time_out() is none and responder.time_out() is none
 }
@@ -41,14 +43,14 @@ test "an initiator that gets no promise asks to cancel, and never signs after th
       message: :single(:cancel_request(:initiator, 1)),
     }
 
-    expect initiator.receive(:single(:promise(:responder, bicycle))) == :ignored(:unexpected)
+    expect initiator.receive(:single(:promise(:responder, bicycle()))) == :ignored(:unexpected)
   }
 }
 
 test "an initiator that asked to cancel accepts either ruling" {
   var initiator = offered()
   _ = initiator.time_out()
-  (ruling, stage) = each((Token.cancellation(1), Stage.canceled), (:completion(bicycle), :bound))
+  (ruling, stage) = each((Token.cancellation(1), Stage.canceled), (:completion(bicycle()), :bound))
   expect initiator.reply(ruling) is none
   expect initiator.stage() == stage
 }
@@ -59,31 +61,31 @@ test "a party that holds both promises asks to complete, and still takes a late 
   expect party.time_out() == Envelope {
     from: :party(side),
     to: :arbiter,
-    message: :pair(:promise(:initiator, bicycle), :promise(:responder, bicycle)),
+    message: :pair(:promise(:initiator, bicycle()), :promise(:responder, bicycle())),
   }
 
-  _ = party.reply(:signature(side.other(), bicycle))
+  _ = party.reply(:signature(side.other(), bicycle()))
   expect party.stage() == :bound
 }
 
 test "a responder that has seen a cancellation never signs" {
   var responder = committed(:responder)
   expect responder.reply(:cancellation(1)) is none
-  expect responder.receive(:single(:signature(:initiator, bicycle))) == :ignored(:unexpected)
+  expect responder.receive(:single(:signature(:initiator, bicycle()))) == :ignored(:unexpected)
   expect responder.stage() == :canceled
 }
 
 test "a responder that hasn't promised has nothing to ask, and takes no signature" {
-  var responder = Party.new(:responder, bicycle)
+  var responder = Party.new(:responder, bicycle())
   expect responder.time_out() is none
-  expect responder.receive(:single(:signature(:initiator, bicycle))) == :ignored(:unexpected)
+  expect responder.receive(:single(:signature(:initiator, bicycle()))) == :ignored(:unexpected)
 }
 
 test "tokens of another text or another exchange are ignored" {
   var initiator = offered()
-  expect initiator.receive(:single(:promise(:responder, bargain))) == :ignored(:other_text)
-  expect initiator.receive(:single(:completion(bargain))) == :ignored(:other_text)
-  expect initiator.receive(:single(:promise(:responder, other_bicycle)))
+  expect initiator.receive(:single(:promise(:responder, bargain()))) == :ignored(:other_text)
+  expect initiator.receive(:single(:completion(bargain()))) == :ignored(:other_text)
+  expect initiator.receive(:single(:promise(:responder, other_bicycle())))
     == :ignored(:other_exchange)
   expect initiator.receive(:single(:cancellation(2))) == :ignored(:other_exchange)
   expect initiator == offered()
@@ -92,6 +94,7 @@ test "tokens of another text or another exchange are ignored" {
 test "a party's own token, sent back to it, is ignored" {
   side = each(Side.all)
   var party = committed(side)
-  token = each(Token.promise(side, bicycle), :signature(side, bicycle), :cancel_request(side, 1))
+  token =
+    each(Token.promise(side, bicycle()), :signature(side, bicycle()), :cancel_request(side, 1))
   expect party.receive(:single(token)) == :ignored(:unexpected)
 }

@@ -83,7 +83,10 @@ fn describe_token(token: Token, contract: Str) -> Text {
     :completion(_) => "arbiter's completion"
   }
 
-  if token.deal() is some(deal) and deal.text != contract { words += " on {quoted(deal.text)}" }
+  if token.deal() is some(deal) and deal.text.value != contract {
+    words += " on {quoted(deal.text.value)}"
+  }
+
   if token.exchange() != this_exchange { words += " from exchange {token.exchange()}" }
   words
 }
@@ -125,7 +128,7 @@ fn outcome(world: World) -> List<Text> {
   var texts = Set<Text>()
   for side in Side.all {
     for token in world.player(side).evidence() {
-      if token.deal() is some(deal) { texts.add(deal.text) }
+      if token.deal() is some(deal) { texts.add(deal.text.value) }
     }
   }
 

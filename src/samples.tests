@@ -1,6 +1,6 @@
 // Values that the tests of several modules share.
 import ./tokens { Deal }
 
-pub const bicycle = Deal { exchange: 1, text: "A bicycle for $80" }
-pub const bargain = Deal { exchange: 1, text: "A bicycle for $8" }
-pub const other_bicycle = Deal { exchange: 2, text: "A bicycle for $80" }
+pub fn bicycle() -> Deal { Deal.new(1, "A bicycle for $80") }
+pub fn bargain() -> Deal { Deal.new(1, "A bicycle for $8") }
+pub fn other_bicycle() -> Deal { Deal.new(2, "A bicycle for $80") }

@@ -5,7 +5,7 @@ import ./names
 import ./simulation { Action, Fault, Link }
 import ./tokens { Deal, Message, Node, Side, Token }
 
-pub data Script { contract: Text, own_copies: Map<Side, Text> = Map(), steps: List<Step> = [] }
+pub data Script { contract: Deal, own_copies: Map<Side, Text> = Map(), steps: List<Step> = [] }
 
 pub data Step { line: Int, action: Action }
 pub data ScriptError { line: Int, message: Text }
@@ -14,7 +14,7 @@ type BadLine { message: Text }
 
 const needs_contract = `a script has to begin with: contract "TEXT"`
 
-pub fn Script.text_for(self, side: Side) -> Str { @own_copies.get(side) else @contract }
+pub fn Script.text_for(self, side: Side) -> Str { @own_copies.get(side) else @contract.text.value }
 
 pub fn parse(source: Str) -> Script {
   var parsed: Script? = none
@@ -34,7 +34,7 @@ pub fn parse(source: Str) -> Script {
 
 fn begin(words: [Str]) -> Script {
   ["contract", text] = words else fail BadLine { message: needs_contract }
-  Script { contract: parse_text(text) }
+  Script { contract: Deal.new(names.this_exchange, parse_text(text)) }
 }
 
 fn Script.add(edit self, line: Int, words: [Str]) {
@@ -52,7 +52,7 @@ fn Script.add(edit self, line: Int, words: [Str]) {
   }
 }
 
-fn parse_action(words: [Str], contract: Str) -> Action {
+fn parse_action(words: [Str], contract: Deal) -> Action {
   match words {
     ["wait", time] => :wait(parse_seconds(time))
     ["link", from, "to", to, ..] => :link(parse_link(from, to), parse_fault(words[4..]))
@@ -85,21 +85,21 @@ fn parse_fault(words: [Str]) -> Fault {
   }
 }
 
-fn parse_message(words: [Str], contract: Str) -> Message {
+fn parse_message(words: [Str], contract: Deal) -> Message {
   at = words.find_where(word => word == "and") else return :single(parse_token(words, contract))
   :pair(parse_token(words[..at], contract), parse_token(words[at + 1..], contract))
 }
 
 // Reads: AUTHOR's KIND [on "TEXT"] [from exchange NUMBER]
-fn parse_token(words: [Str], contract: Str) -> Token {
-  var rest = words, deal = Deal { exchange: names.this_exchange, text: contract }
+fn parse_token(words: [Str], contract: Deal) -> Token {
+  var rest = words, deal = contract
   if rest is [.., "from", "exchange", number] {
     deal.exchange = number.to_int() else fail unexpected("an exchange's number", number)
     rest = rest[..rest.size - 3]
   }
 
   if rest is [_, "promise" | "signature" | "completion", "on", text] {
-    deal.text = parse_text(text)
+    deal.text = Frozen.of(parse_text(text))
     rest = rest[..2]
   }
 

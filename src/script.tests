@@ -13,11 +13,12 @@ fn mistake(line: Str) -> Text {
 
 test "comments and blank lines are skipped, but counted" {
   script = parse("# A sale.\r\n\r\n  contract \"#1\"  # The first.\r\n\twait 3s# Soon.")
-  expect script == Script { contract: "#1", steps: [Step { line: 4, action: :wait(3) }] }
+  expect script
+    == Script { contract: Deal.new(1, "#1"), steps: [Step { line: 4, action: :wait(3) }] }
 }
 
 test "any text can be a contract" (text: Text) {
-  expect parse("contract {json.quote(text)}").contract == text
+  expect parse("contract {json.quote(text)}").contract.text.value == text
 }
 
 test "a party may read a different text" {
@@ -58,18 +59,15 @@ test "a mistake is explained" {
 }
 
 test "a cheater can name any token" {
-  deal = Deal { exchange: 1, text: "a deal" }
+  deal = Deal.new(1, "a deal")
   (words, message) = each(
     ("alice's promise", Message.single(:promise(:initiator, deal))),
     ("bob's cancel-request", :single(:cancel_request(:responder, 1))),
     ("arbiter's cancellation from exchange 7", :single(:cancellation(7))),
-    (
-      `arbiter's completion on "to" from exchange 0`,
-      :single(:completion(Deal { exchange: 0, text: "to" })),
-    ),
+    (`arbiter's completion on "to" from exchange 0`, :single(:completion(Deal.new(0, "to")))),
     (
       `bob's signature on "and" and alice's promise`,
-      :pair(:signature(:responder, Deal { ..deal, text: "and" }), :promise(:initiator, deal)),
+      :pair(:signature(:responder, Deal.new(1, "and")), :promise(:initiator, deal)),
     ),
   )
   expect actions("bob sends {words} to arbiter")

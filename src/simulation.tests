@@ -7,7 +7,7 @@ const bob = Node.party(:responder)
 fn link(from: Node, to: Node, fault: Fault) -> Action { :link(Link { from, to }, fault) }
 
 fn run(actions: [Action]) -> Simulation {
-  var simulation = Simulation.new(World.new(1, bicycle.text, bicycle.text))
+  var simulation = Simulation.new(World.new(1, bicycle().text.value, bicycle().text.value))
   for action in actions { simulation.apply(action) }
   simulation.finish()
   simulation
@@ -40,7 +40,7 @@ test "a lost promise ends in a cancellation" {
 test "a lost signature is made up for by the arbiter" {
   simulation = run([:wait(1), each(link(alice, bob, :cut), link(bob, alice, :cut))])
   expect simulation.stages() == (:bound, :bound)
-  expect simulation.world.arbiter.rulings.get(1) == :completion(bicycle)
+  expect simulation.world.arbiter.rulings.get(1) == :completion(bicycle())
 }
 
 test "a request to complete can overtake a request to cancel" {
@@ -110,7 +110,7 @@ test "a node can only crash while it's up, and restart while it's down" {
 }
 
 test "only a cheater that's up can send by hand" {
-  send = Action.send_by_hand(:responder, alice, :single(:promise(:responder, bicycle)))
+  send = Action.send_by_hand(:responder, alice, :single(:promise(:responder, bicycle())))
   expect run([send]) fails :is_honest(:responder)
   expect run([:cheat(:responder), :crash(bob), send]) fails :is_down(_)
   expect run([:cheat(:responder), :cheat(:responder)]) fails :is_cheating(:responder)

@@ -16,7 +16,7 @@ fn pick<T: Copy>(edit rng: random.Rng, choices: [T]) -> T { choices[rng.below(ch
 
 fn any_message(edit rng: random.Rng) -> Message {
   side = pick(edit rng, Side.all)
-  deals: List<Deal> = [bicycle, bicycle, bicycle, bicycle, bargain, other_bicycle]
+  deals: List<Deal> = [bicycle(), bicycle(), bicycle(), bicycle(), bargain(), other_bicycle()]
   deal = pick(edit rng, deals)
   other_deal = pick(edit rng, deals)
   messages: List<Message> = [
@@ -61,8 +61,8 @@ fn repair(edit simulation: Simulation) {
 
 fn story(seed: u64, cheaters: [Side]) -> Text {
   var rng = random.new(seed)
-  responder_text = if rng.below(8) == 0 { bargain.text } else { bicycle.text }
-  var simulation = Simulation.new(World.new(1, bicycle.text, responder_text))
+  responder_text = if rng.below(8) == 0 { bargain().text.value } else { bicycle().text.value }
+  var simulation = Simulation.new(World.new(1, bicycle().text.value, responder_text))
 
   // An action that makes no sense just then, such as restarting a running node, is left out.
   for _ in 0..rng.below(60) {
@@ -105,7 +105,7 @@ fn judge(printed: Str) {
   parties = [holdings(printed, "alice"), holdings(printed, "bob")]
   for party in parties { expect not party.heading.contains("waiting") }
   var contracts = 0
-  for text in [bicycle.text, bargain.text] {
+  for text in [bicycle().text.value, bargain().text.value] {
     holders = parties.count(party => party.shows_contract(text))
     expect printed.contains("Both hold a binding contract on \"{text}\"") == (holders == 2)
     expect printed.contains(" holds a binding contract on \"{text}\"") == (holders == 1)

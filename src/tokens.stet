@@ -9,8 +9,11 @@ pub table Side.other(self) -> Side {
 }
 
 // A contract's text, in one attempt to sign it. The exchange's number keeps the tokens of one
-// attempt from counting in another.
-pub data Deal { exchange: Int, text: Text }
+// attempt from counting in another. The text is shared, since it may be long and every token names
+// it.
+pub data Deal { exchange: Int, text: Frozen<Text> }
+
+pub fn Deal.new(exchange: Int, take text: Text) -> Deal { Deal { exchange, text: Frozen.of(text) } }
 
 // A token stands for a statement that its author has signed. Anyone who holds one can pass it on.
 pub type Token =

@@ -76,8 +76,8 @@ pub data Forgery { token: Token }
 pub fn World.new(exchange: Int, initiator_text: Str, responder_text: Str) -> World {
   World {
     exchange,
-    initiator: :honest(Party.new(:initiator, Deal { exchange, text: initiator_text })),
-    responder: :honest(Party.new(:responder, Deal { exchange, text: responder_text })),
+    initiator: :honest(Party.new(:initiator, Deal.new(exchange, initiator_text))),
+    responder: :honest(Party.new(:responder, Deal.new(exchange, responder_text))),
     arbiter: Arbiter.new(),
   }
 }
@@ -115,7 +115,7 @@ pub fn World.holds(self, side: Side, token: Token) -> Bool {
 
 // Whether this side could show a court a binding contract on this text.
 pub fn World.has_contract(self, side: Side, text: Str) -> Bool {
-  binds(Deal { exchange: @exchange, text }, token => @holds(side, token))
+  binds(Deal.new(@exchange, text), token => @holds(side, token))
 }
 
 pub fn World.start(edit self) -> Envelope? {

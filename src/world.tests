@@ -1,6 +1,6 @@
 import ./samples { bargain, bicycle, other_bicycle }
 
-fn agreed() -> World { World.new(1, bicycle.text, bicycle.text) }
+fn agreed() -> World { World.new(1, bicycle().text.value, bicycle().text.value) }
 
 // Delivers a message, then the reply to it, and so on, until `count` have been delivered.
 fn World.relay(edit self, first: Envelope?, count: Int = 4) {
@@ -18,7 +18,9 @@ fn World.trick(edit self, side: Side, to: Node, message: Message) {
   @relay(@send_by_hand(side, to, message))
 }
 
-fn World.holders(self) -> List<Side> { Side.all.filter(side => @has_contract(side, bicycle.text)) }
+fn World.holders(self) -> List<Side> {
+  Side.all.filter(side => @has_contract(side, bicycle().text.value))
+}
 
 test "with nothing in the way, both get the contract and the arbiter hears nothing" {
   var world = agreed()
@@ -39,11 +41,11 @@ test "wherever the exchange stops, and whoever asks first, both get the contract
 }
 
 test "parties with different texts get no contract" {
-  var world = World.new(1, bicycle.text, bargain.text)
+  var world = World.new(1, bicycle().text.value, bargain().text.value)
   world.open()
   world.ask_arbiter(:initiator)
   expect world.arbiter.rulings.get(1) == :cancellation(1)
-  expect not world.has_contract(each(Side.all), each(bicycle, bargain).text)
+  expect not world.has_contract(each(Side.all), each(bicycle(), bargain()).text.value)
 }
 
 test "a responder that completes in secret can't keep the contract to itself" {
@@ -53,7 +55,7 @@ test "a responder that completes in secret can't keep the contract to itself" {
   world.trick(
     :responder,
     :arbiter,
-    :pair(:promise(:initiator, bicycle), :promise(:responder, bicycle)),
+    :pair(:promise(:initiator, bicycle()), :promise(:responder, bicycle())),
   )
   expect world.holders() == [:responder]
   world.ask_arbiter(:initiator)
@@ -65,7 +67,7 @@ test "an initiator that cancels and then signs is bound like the responder" {
   world.open(1)
   world.corrupt(:initiator)
   world.trick(:initiator, :arbiter, :single(:cancel_request(:initiator, 1)))
-  world.trick(:initiator, :party(:responder), :single(:signature(:initiator, bicycle)))
+  world.trick(:initiator, :party(:responder), :single(:signature(:initiator, bicycle())))
   expect world.holders() == [:initiator, :responder]
 }
 
@@ -74,13 +76,13 @@ test "a cheater can't send a token of this exchange that it wasn't given" {
   world.corrupt(:responder)
   world.open()
   forged = each(
-    Token.promise(:initiator, bargain),
-    :signature(:initiator, bicycle),
+    Token.promise(:initiator, bargain()),
+    :signature(:initiator, bicycle()),
     :cancel_request(:initiator, 1),
     :cancellation(1),
-    :completion(bicycle),
+    :completion(bicycle()),
   )
-  own = Token.promise(:responder, bicycle)
+  own = Token.promise(:responder, bicycle())
   message = each(Message.single(forged), :pair(own, forged), :pair(forged, own))
   expect world.send_by_hand(:responder, :arbiter, message) fails Forgery { .. }
   expect world.sent.size == 1
@@ -90,7 +92,7 @@ test "a cheater can replay another exchange's tokens, to no effect" {
   var world = agreed()
   world.corrupt(:responder)
   world.open()
-  world.trick(:responder, :party(:initiator), :single(:completion(other_bicycle)))
+  world.trick(:responder, :party(:initiator), :single(:completion(other_bicycle())))
   world.trick(:responder, :arbiter, :single(:cancel_request(:initiator, 2)))
   expect world.holders().is_empty() and not world.arbiter.rulings.has(1)
 }

@@ -1,0 +1,25 @@
+#!/bin/sh
+# Plays long scripts through the built program, $PROGRAM: many lines, a long text and a long time.
+set -eu
+
+awk 'BEGIN {
+  print "contract \"a deal\"\nbob cheats"
+  for (i = 0; i < 50000; i++) print "bob sends bob\047s promise on \"text " i "\" to alice"
+}' | "$PROGRAM" > out
+test "$(grep -c 'on a different text' out)" = 50000
+test "$(tail -n 1 out)" = 'Neither holds a binding contract.'
+
+awk 'BEGIN {
+  printf "contract \""
+  for (i = 0; i < 100000; i++) printf "a long deal"
+  print "\"\nbob cheats\nwait 1s"
+  for (i = 0; i < 1000; i++) print "bob sends alice\047s promise and bob\047s promise to arbiter"
+}' | "$PROGRAM" > out
+tail -n 1 out | grep -q '^Both hold a binding contract'
+
+awk 'BEGIN {
+  print "contract \"a deal\"\nlink alice to bob fails\narbiter crashes"
+  for (i = 0; i < 100000; i++) print "wait 4294967295s"
+  print "arbiter restarts"
+}' | "$PROGRAM" > out
+test "$(tail -n 1 out)" = 'Neither holds a binding contract.'
