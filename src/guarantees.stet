@@ -19,9 +19,10 @@ pub proof fn bound_only_as_promised(world: World, honest: Side, holder: Side, te
   }
 }
 
-// An honest party that has been told the deal is off can sell to someone else.
+// An honest party that has been told the deal is off can sell to someone else. It keeps the
+// cancellation, so this holds from then on.
 pub proof fn safe_to_walk_away(world: World, honest: Side, holder: Side, text: Text) {
-  require world.stage(honest) == :canceled
+  require world.is_honest(honest) and world.holds(honest, :cancellation(world.exchange))
 
   claim not world.has_contract(holder, text)
 }

@@ -37,7 +37,9 @@ pub spec fn is_in_order(side: Side, deal: Deal, evidence: Set<Token>) -> Bool {
   has_asked_to_cancel = evidence.has(:cancel_request(side, deal.exchange))
 
   (if has_signed { has_promised and has_other_promise })
-    and (if evidence.has(:cancellation(deal.exchange)) { has_promised })
+    and (if evidence.has(:cancellation(deal.exchange)) {
+      has_promised and not binds(deal, token => evidence.has(token))
+    })
     and match side {
       // It never both signs and asks to cancel.
       :initiator => if has_asked_to_cancel { has_promised and not has_other_promise }

@@ -74,6 +74,9 @@ pub data Forgery { token: Token }
 
 // Each party has its own copy of the text, and they may differ.
 pub fn World.new(exchange: Int, initiator_text: Str, responder_text: Str) -> World {
+  claim result.initiator is :honest(party) and party.deal.text.value == initiator_text
+  claim result.responder is :honest(party) and party.deal.text.value == responder_text
+
   World {
     exchange,
     initiator: :honest(Party.new(:initiator, Deal.new(exchange, initiator_text))),
