@@ -103,9 +103,7 @@ fn reach_arbiter(edit world: World, honest: Side, on_the_way: [Step], on_the_way
   claim world.stage(honest) is some(:bound | :canceled)
 
   answer = ask(edit world, honest, on_the_way) else return
-  spec answered = world
   interfere(edit world, honest, on_the_way_back)
-  proof later_still(old world, answered, world, honest)
   proof stages_only_advance(old world, world, honest)
   spec arriving = world
   _ = world.deliver(answer)
