@@ -5,6 +5,9 @@
   arbiter and still swap signatures with the responder, and the arbiter can't know. Both sides then
   hold the contract, and it binds. A cancellation only says that the arbiter will never complete
   that exchange.
+- **Is it a gain that one side can choose the outcome?** Here it isn't. An initiator that holds the
+  responder's promise can still cancel or complete, and could show that promise to a rival bidder.
+  The spec asks only that both get the contract or neither, so that isn't prevented.
 - **What is "one exchange" if a cheater promises two texts in it?** An exchange is named by its
   number and not by its text, so it gets one ruling, however many texts are shown to the arbiter.
 
@@ -16,3 +19,22 @@
 4. An honest side that can reach the arbiter is never left waiting, whatever the other side does.
 5. Nobody can use another's token without having been given it.
 6. The arbiter hears nothing of an exchange in which nobody gets stuck.
+
+## Other rules that a user would notice
+- Texts are compared byte for byte.
+- A party waits twice as long before each new request to the arbiter. A restart sets that back to 10s.
+- After a script's last line, each party asks the arbiter at most once more. If that gets no answer,
+  it's reported as still waiting.
+- Parties never resend a message to each other. Any loss between them is left to the arbiter.
+- A responder that hasn't promised never times out, since it has nothing at stake.
+- When things are due at the same moment, messages arrive first, in the order they were sent. Then the
+  initiator times out, and then the responder.
+- A change to a link doesn't affect the messages that are already on it.
+- The arbiter doesn't answer a request that it refuses.
+- An honest party keeps only the tokens that it was waiting for, so one that comes too early or too
+  late isn't in its evidence.
+- A cheater that holds the other side's signature counts as holding the contract, since it can add its
+  own. A cheater never turns honest again.
+- An attempt to forge a token shows in the trace, and sends nothing. A line that can't be played, such
+  as restarting a running node, is a mistake in the script, and no report is printed.
+- A time in a script is a whole number of seconds, up to 4294967295.
