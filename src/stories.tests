@@ -1,6 +1,7 @@
 // Plays generated stories, and judges each from its printed report, as a user would. This covers
 // what the proofs leave out: the timers, the links, the crashes and the wording.
 import random
+import ./audit
 import ./report
 import ./samples { bargain, bicycle, other_bicycle }
 import ./simulation { Action, Fault, Link, Simulation }
@@ -45,21 +46,39 @@ fn any_action(edit rng: random.Rng, cheaters: [Side]) -> Action {
   }
 }
 
-// In the end, every node is up and every link to or from the arbiter works.
-fn repair(edit simulation: Simulation) {
+// What's put right before a story finishes.
+type Ending =
+  | untouched
+  | mended    // The arbiter's links work, and the nodes that were down restart.
+  | rebooted  // The other nodes restart too. That forestalls any crash that's still to come.
+
+fn repair(edit simulation: Simulation, ending: Ending) {
+  if ending == :untouched { return }
   for side in Side.all {
     simulation.apply(:link(Link { from: :party(side), to: :arbiter }, :mend))
     simulation.apply(:link(Link { from: :arbiter, to: :party(side) }, :mend))
   }
 
-  // Crashing now forestalls a crash that's still to come.
   for node in nodes {
-    if not simulation.down.has(node) { simulation.apply(:crash(node)) }
-    simulation.apply(:restart(node))
+    if ending == :rebooted and not simulation.down.has(node) { simulation.apply(:crash(node)) }
+    if simulation.down.has(node) { simulation.apply(:restart(node)) }
   }
 }
 
-fn story(seed: u64, cheaters: [Side]) -> Text {
+// `scripted` is how many lines the trace had when the script ended.
+type Story { printed: Text, scripted: Int, ending: Ending }
+
+fn conclude(take simulation: Simulation, ending: Ending) -> Story {
+  repair(edit simulation, ending)
+  scripted = simulation.trace.size
+  simulation.finish()
+
+  // No deal has an empty text, so every token is printed with its own.
+  Story { printed: report.describe(simulation, ""), scripted, ending }
+}
+
+// Plays one story, and gives it each ending.
+fn stories(seed: u64, cheaters: [Side]) -> List<Story> {
   var rng = random.new(seed)
   responder_text = if rng.below(8) == 0 { bargain().text.value } else { bicycle().text.value }
   var simulation = Simulation.new(World.new(1, bicycle().text.value, responder_text))
@@ -69,21 +88,17 @@ fn story(seed: u64, cheaters: [Side]) -> Text {
     simulation.apply(any_action(edit rng, cheaters)) catch _ {}
   }
 
-  repair(edit simulation)
-  simulation.finish()
-
-  // No deal has an empty text, so every token is printed with its own.
-  report.describe(simulation, "")
+  Ending.all.map(ending => conclude(simulation, ending))
 }
 
 // One party's paragraph of the report.
-type Holdings { heading: Text, tokens: List<Text> }
+type Holdings { name: Text, heading: Text, tokens: List<Text> }
 
 fn holdings(printed: Str, name: Str) -> Holdings {
   paragraph = printed.split_text("\n\n").first_where(part => part.starts_with("{name} is "))
     else panic("each party has a paragraph")
   lines = paragraph.lines()
-  Holdings { heading: lines[0], tokens: lines[1..].map(line => "{line.trim()}") }
+  Holdings { name, heading: lines[0], tokens: lines[1..].map(line => "{line.trim()}") }
 }
 
 fn Holdings.is_honest(self) -> Bool { @heading.contains(" is honest,") }
@@ -95,7 +110,9 @@ fn Holdings.shows_contract(self, text: Str) -> Bool {
   })
 }
 
-fn judge(printed: Str) {
+fn judge(story: Story) {
+  printed = story.printed
+  trace = audit.read_trace(printed)
   lines = printed.lines()
   rulings =
     lines.filter(line => line.contains("arbiter sends") and not line.contains("from exchange"))
@@ -103,7 +120,12 @@ fn judge(printed: Str) {
     and rulings.any(line => line.contains("completion")))
 
   parties = [holdings(printed, "alice"), holdings(printed, "bob")]
-  for party in parties { expect not party.heading.contains("waiting") }
+  for party in parties {
+    audit.check_timeouts(trace, party.name, story.scripted)
+    if story.ending == :rebooted { expect audit.can_reach_arbiter(trace, party.name) }
+    if party.heading.contains("waiting") { expect not audit.can_reach_arbiter(trace, party.name) }
+  }
+
   var contracts = 0
   for text in [bicycle().text.value, bargain().text.value] {
     holders = parties.count(party => party.shows_contract(text))
@@ -111,29 +133,36 @@ fn judge(printed: Str) {
     expect printed.contains(" holds a binding contract on \"{text}\"") == (holders == 1)
     if holders == 0 { continue }
     contracts += 1
-    for name, party in Map.of_pairs([("alice", parties[0]), ("bob", parties[1])]) {
+    for party in parties {
       if not party.is_honest() { continue }
+      expect party.tokens.has("{party.name}'s promise on \"{text}\"")
+      if party.heading.contains("waiting") { continue }
       expect party.shows_contract(text) and party.heading.contains("is bound")
-      expect party.tokens.has("{name}'s promise on \"{text}\"")
     }
   }
 
-  expect printed.ends_with("Neither holds a binding contract.\n") == (contracts == 0)
+  is_open = parties.any(party => party.heading.contains("waiting"))
+  expect printed.ends_with(
+    "Neither holds a binding contract{if is_open { " so far" } else { "" }}.\n"
+  ) == (contracts == 0)
 }
 
 const casts: List<List<Side>> = [[], [:initiator], [:responder], [:initiator, :responder]]
 
 test "every story ends fairly once the arbiter can be reached" (seed: u64) {
-  for cheaters in casts { judge(story(seed, cheaters)) }
+  for cheaters in casts {
+    for story in stories(seed, cheaters) { judge(story) }
+  }
 }
 
 test "the stories reach the cases that matter" {
   var all = ""
   for seed in 0..300 {
     for cheaters in casts {
-      printed = story(u64(seed), cheaters)
-      judge(printed)
-      all += printed
+      for story in stories(u64(seed), cheaters) {
+        judge(story)
+        all += story.printed
+      }
     }
   }
 
@@ -142,6 +171,8 @@ test "the stories reach the cases that matter" {
     "Only alice holds",
     "Only bob holds",
     "Neither holds",
+    "so far",
+    "will get it on reaching the arbiter",
     "can't forge",
     "the promises don't match",
     "only the initiator may cancel",
