@@ -183,3 +183,69 @@ test "the stories reach the cases that matter" {
     expect all.contains(phrase)
   }
 }
+
+const to_bob = Link { from: :party(:initiator), to: :party(:responder) }
+const to_alice = Link { from: :party(:responder), to: :party(:initiator) }
+
+// Anything goes that can't make an answer late. A round trip takes at most 10s, of which
+// `to_bob_limit` is for the way to Bob, and a party that crashes is back before it misses anything.
+fn any_harmless_actions(edit rng: random.Rng, to_bob_limit: u32) -> List<Action> {
+  (link, limit) = pick(edit rng, [(to_bob, to_bob_limit), (to_alice, 10 - to_bob_limit)])
+  party = link.from
+  arbiter_link =
+    pick(edit rng, [Link { from: party, to: :arbiter }, Link { from: :arbiter, to: party }])
+  match rng.below(8) {
+    0 | 1 => [:link(link, :delay(pick(edit rng, [limit, limit, limit / 2, 0])))]
+    2 => [:link(link, :repeat)]
+    3 => [:link(arbiter_link, pick(edit rng, [Fault.delay(30), :cut, :mend]))]
+    4 => [pick(edit rng, [Action.crash(:arbiter), :restart(:arbiter)])]
+    5 => [:crash(party), :restart(party)]
+    else => [:wait(pick(edit rng, [u32(0), 1, 1, 2, 5, 30]))]
+  }
+}
+
+fn expect_no_arbiter(story: Story) {
+  trace = audit.read_trace(story.printed)
+  expect not trace.any(line => line.deed == "times out" or line.deed.contains("arbiter's"))
+  expect not trace.any(line => line.deed.starts_with("sends") and line.deed.ends_with("arbiter"))
+  expect story.printed.ends_with(
+    "\narbiter has issued nothing.\n\nBoth hold a binding contract on \"A bicycle for $80\".\n"
+  )
+}
+
+fn agreed() -> Simulation {
+  Simulation.new(World.new(1, bicycle().text.value, bicycle().text.value))
+}
+
+test "the arbiter hears nothing of a story in which every answer comes in time" (seed: u64) {
+  var rng = random.new(seed)
+  for to_bob_limit in u32(0)..=10 {
+    var simulation = agreed()
+    simulation.apply(:link(to_bob, :delay(to_bob_limit)))
+    simulation.apply(:link(to_alice, :delay(10 - to_bob_limit)))
+    for _ in 0..rng.below(40) {
+      for action in any_harmless_actions(edit rng, to_bob_limit) {
+        simulation.apply(action) catch :nothing_to_repeat(_) | :is_down(_) | :is_up(_) {}
+      }
+    }
+
+    story = conclude(simulation, :untouched)
+    judge(story)
+    expect_no_arbiter(story)
+  }
+}
+
+test "a party turns to the arbiter just if a round trip takes over 10s" {
+  there = u32(each(0..=12))
+  back = u32(each(0..=12))
+  var simulation = agreed()
+  simulation.apply(:link(to_bob, :delay(there)))
+  simulation.apply(:link(to_alice, :delay(back)))
+  story = conclude(simulation, :untouched)
+  judge(story)
+  if there + back <= 10 {
+    expect_no_arbiter(story)
+  } else {
+    expect story.printed.contains("arbiter receives")
+  }
+}
