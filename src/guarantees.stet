@@ -1,72 +1,82 @@
 // What the protocol promises its users. Each claim is about any World at all, so it holds after
 // every sequence of delays, losses, crashes and lies. Nothing here is called by the command.
+import ./terms { can_show, has_contract, is_honest, is_waiting, player }
 import ./tokens { Deal, Envelope, Message, Node, Side }
 import ./world { World }
 
 pub proof fn never_canceled_and_completed(world: World, one: Side, other: Side, deal: Deal) {
   require deal.exchange == world.exchange
 
-  claim not (world.holds(one, :cancellation(deal.exchange))
-    and world.holds(other, :completion(deal)))
+  claim not (can_show(world, one, :cancellation(deal.exchange))
+    and can_show(world, other, :completion(deal)))
 }
 
 // If anyone holds a contract, an honest party has promised that very text.
-pub proof fn bound_only_as_promised(world: World, honest: Side, holder: Side, text: Text) {
-  require world.has_contract(holder, text)
+pub proof fn bound_only_as_promised(world: World, honest: Side, holder: Side, deal: Deal) {
+  require has_contract(world, holder, deal)
 
-  claim if world.player(honest) is :honest(party) {
-    party.deal.text.value == text and party.evidence.has(:promise(honest, party.deal))
+  claim if player(world, honest) is :honest(party) {
+    party.deal == deal and party.evidence.has(:promise(honest, deal))
   }
 }
 
 // An honest party that has been told the deal is off can sell to someone else. It keeps the
 // cancellation, so this holds from then on.
-pub proof fn safe_to_walk_away(world: World, honest: Side, holder: Side, text: Text) {
-  require world.is_honest(honest) and world.holds(honest, :cancellation(world.exchange))
+pub proof fn safe_to_walk_away(world: World, honest: Side, holder: Side, deal: Deal) {
+  require is_honest(world, honest) and can_show(world, honest, :cancellation(world.exchange))
 
-  claim not world.has_contract(holder, text)
+  claim not has_contract(world, holder, deal)
 }
 
-pub proof fn contracts_last(earlier: World, world: World, holder: Side, text: Text) {
-  require world.follows(earlier) and earlier.has_contract(holder, text)
+pub proof fn contracts_last(earlier: World, world: World, holder: Side, deal: Deal) {
+  require world.follows(earlier) and has_contract(earlier, holder, deal)
 
-  claim world.has_contract(holder, text)
+  claim has_contract(world, holder, deal)
+}
+
+// An honest party never stops waiting without a contract that someone else holds.
+pub proof fn never_left_behind(world: World, honest: Side, holder: Side, deal: Deal) {
+  require is_honest(world, honest) and has_contract(world, holder, deal)
+
+  claim is_waiting(world, honest) or has_contract(world, honest, deal)
+
+  bound_only_as_promised(world, honest, holder, deal)
+  if can_show(world, honest, :cancellation(world.exchange)) {
+    safe_to_walk_away(world, honest, holder, deal)
+  }
 }
 
 // If anyone holds a contract, an honest party that reaches the arbiter holds it too.
 pub fn is_fair(
-  take world: World,
+  edit world: World,
   honest: Side,
   holder: Side,
-  text: Text,
+  deal: Deal,
   on_the_way: [Step],
   on_the_way_back: [Step],
-) -> Bool {
-  claim result
+) {
+  proved require is_honest(world, honest) and has_contract(world, holder, deal)
 
-  if not world.is_honest(honest) or not world.has_contract(holder, text) { return true }
-  proof bound_only_as_promised(world, honest, holder, text)
+  claim has_contract(world, honest, deal)
+
+  proof bound_only_as_promised(world, honest, holder, deal)
   reach_arbiter(edit world, honest, on_the_way, on_the_way_back)
-  proof contracts_last(old world, world, holder, text)
-  prove if world.stage(honest) == :canceled { false } by {
-    safe_to_walk_away(world, honest, holder, text)
-  }
-
-  world.has_contract(honest, text)
+  proof contracts_last(old world, world, holder, deal)
+  proof terms.code_agrees_on_stages(world, honest)
+  proof never_left_behind(world, honest, holder, deal)
 }
 
-// An honest party that's waiting, and reaches the arbiter, gets a contract or a cancellation.
-pub fn is_timely(
-  take world: World,
-  honest: Side,
-  on_the_way: [Step],
-  on_the_way_back: [Step],
-) -> Bool {
-  claim result
+// An honest party that has promised, and reaches the arbiter, gets a contract or a cancellation.
+pub fn is_timely(edit world: World, honest: Side, on_the_way: [Step], on_the_way_back: [Step]) {
+  proved require player(world, honest) is :honest(party)
+    and party.evidence.has(:promise(honest, party.deal))
 
-  if world.stage(honest) is none | some(:idle) { return true }
+  claim player(world, honest) is :honest(party)
+    and (has_contract(world, honest, party.deal)
+      or party.evidence.has(:cancellation(world.exchange)))
+
   reach_arbiter(edit world, honest, on_the_way, on_the_way_back)
-  world.stage(honest) is some(:bound | :canceled)
+  proof terms.code_agrees_on_stages(world, honest)
 }
 
 // If they agree on the text and four messages arrive in time, both hold the contract. So the claims

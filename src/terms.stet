@@ -1,0 +1,68 @@
+// What the words in the guarantees mean. These only look at data, and on purpose call none of the
+// code that they judge, so a slip in that code can't change what's promised.
+import ./tokens { Deal, Side, Token }
+import ./world { Player, World }
+
+pub spec fn player(world: World, side: Side) -> Player {
+  match side {
+    :initiator => world.initiator
+    :responder => world.responder
+  }
+}
+
+pub spec fn is_honest(world: World, side: Side) -> Bool { player(world, side) is :honest(_) }
+
+// Whether a side could lay this token before a court.
+pub spec fn can_show(world: World, side: Side, token: Token) -> Bool {
+  match player(world, side) {
+    :honest(party) => party.evidence.has(token)
+    :cheater(received) => received.has(token) or is_free_to_cheater(token, side, world.exchange)
+  }
+}
+
+// A cheater can write its own tokens, and is assumed to have all those of other exchanges.
+pub spec fn is_free_to_cheater(token: Token, cheater: Side, this_exchange: Int) -> Bool {
+  match token {
+    :promise(author, deal) | :signature(author, deal) =>
+      author == cheater or deal.exchange != this_exchange
+    :cancel_request(author, exchange) => author == cheater or exchange != this_exchange
+    :completion(deal) => deal.exchange != this_exchange
+    :cancellation(exchange) => exchange != this_exchange
+  }
+}
+
+// A binding contract is both signatures on one text, or the arbiter's completion.
+pub spec fn has_contract(world: World, side: Side, deal: Deal) -> Bool {
+  deal.exchange == world.exchange
+    and ((can_show(world, side, :signature(:initiator, deal))
+        and can_show(world, side, :signature(:responder, deal)))
+      or can_show(world, side, :completion(deal)))
+}
+
+// Whether an honest side has promised, and has neither a contract nor a cancellation for it.
+pub spec fn is_waiting(world: World, side: Side) -> Bool {
+  player(world, side) is :honest(party)
+    and party.evidence.has(:promise(side, party.deal))
+    and not has_contract(world, side, party.deal)
+    and not party.evidence.has(:cancellation(world.exchange))
+}
+
+// The code, and so the report, answers each of these questions as the terms do.
+pub proof fn code_agrees_on_tokens(world: World, side: Side, token: Token) {
+  claim world.is_honest(side) == is_honest(world, side)
+  claim world.holds(side, token) == can_show(world, side, token)
+}
+
+pub proof fn code_agrees_on_contracts(world: World, side: Side, deal: Deal) {
+  require deal.exchange == world.exchange
+
+  claim world.has_contract(side, deal.text.value) == has_contract(world, side, deal)
+}
+
+pub proof fn code_agrees_on_stages(world: World, side: Side) {
+  claim (world.stage(side) is some(stage) and stage.is_waiting) == is_waiting(world, side)
+  claim if player(world, side) is :honest(party) {
+    (world.stage(side) == :bound) == has_contract(world, side, party.deal)
+      and (world.stage(side) == :canceled) == party.evidence.has(:cancellation(world.exchange))
+  }
+}
