@@ -67,3 +67,72 @@ pub fn check_timeouts(trace: [Line], name: Str, scripted: Int) {
 
   expect due is none
 }
+
+// A node only sends another's token after receiving it, unless it's a cheater that's replaying
+// another exchange. Returns the tokens that it should end up with, whatever crashes it had.
+pub fn check_tokens(trace: [Line], name: Str) -> Set<Text> {
+  var held = Set<Text>(), is_honest = true
+  for line in trace.filter(line => line.actor == name) {
+    if line.deed == "stops following the rules" { is_honest = false }
+    if line.deed.strip_prefix("receives ") is some(message) and not message.contains(", and ") {
+      for token in message.split_text(" and ") { held.add(token) }
+    }
+
+    message = sent_message(line)?.0 else line.deed.strip_prefix("crashes before sending ")
+    for token in (message else continue).split_text(" and ") {
+      is_own = token.starts_with("{name}'s ")
+      if is_own and is_honest { held.add(token) }
+      expect is_own or held.has(token) or (not is_honest and token.contains("from exchange"))
+    }
+  }
+
+  held
+}
+
+// Returns what the line's actor sends, and to whom.
+fn sent_message(line: Line) -> (Str, Str)? {
+  (message, to) = (try line.deed.strip_prefix("sends ")).cut_text(" to ")
+  (message, try to)
+}
+
+type Link { to: Text, delay: Int = 1, is_cut: Bool = false, latest: Text = "" }
+type Parcel { arrival: Int, to: Text, message: Text }
+
+// Whatever is put on a working link arrives once, on time and in order, and nothing else does. A
+// node that's down misses it, and sends nothing.
+pub fn check_links(trace: [Line]) {
+  var links = Map<Text, Link>(), on_the_way = List<Parcel>(), down = Set<Text>()
+  for line in trace {
+    if line.deed.starts_with("crashes") { down.add(line.actor) }
+    if line.deed == "restarts" { down.swap_remove(line.actor) }
+    if sent_message(line) is some((message, to)) {
+      expect not down.has(line.actor)
+      edit link = links.get_or_insert("{line.actor} to {to}", Link { to })
+      link.latest = message
+      link.carry(line.time, edit on_the_way)
+    } else if line.actor == "link" {
+      words = line.deed.words().list()
+      edit link = links.get_or_insert("{words[0]} to {words[2]}", Link { to: words[2] })
+      match words[3] {
+        "takes" => link.delay = words[4].strip_suffix("s")?.to_int() else panic("not a time")
+        "repeats" => link.carry(line.time, edit on_the_way)
+        else => link.is_cut = words[3] == "fails"
+      }
+    } else if line.deed.starts_with("receives") or line.deed.starts_with("is down") {
+      first = on_the_way.find_min_by(parcel => parcel.arrival) else panic("nothing was sent")
+      parcel = on_the_way.remove(first)
+      verb = if down.has(line.actor) { "is down, and misses" } else { "receives" }
+      expect line.time == parcel.arrival and line.actor == parcel.to
+      expect line.deed == "{verb} {parcel.message}"
+        or line.deed.starts_with("{verb} {parcel.message}, and ")
+    }
+  }
+
+  expect on_the_way.is_empty()
+}
+
+fn Link.carry(self, now: Int, edit on_the_way: List<Parcel>) {
+  if not @is_cut {
+    on_the_way.push(Parcel { arrival: now + @delay, to: @to, message: @latest })
+  }
+}

@@ -1,7 +1,7 @@
 // What the protocol promises its users. Each claim is about any World at all, so it holds after
 // every sequence of delays, losses, crashes and lies. Nothing here is called by the command.
-import ./terms { can_show, has_contract, is_honest, is_waiting, player }
-import ./tokens { Deal, Envelope, Message, Node, Side }
+import ./terms { can_show, carries, has_contract, is_entitled, is_honest, is_waiting, player }
+import ./tokens { Deal, Envelope, Message, Node, Side, Token }
 import ./world { World }
 
 pub proof fn never_canceled_and_completed(world: World, one: Side, other: Side, deal: Deal) {
@@ -26,6 +26,20 @@ pub proof fn safe_to_walk_away(world: World, honest: Side, holder: Side, deal: D
   require is_honest(world, honest) and can_show(world, honest, :cancellation(world.exchange))
 
   claim not has_contract(world, holder, deal)
+}
+
+// Nobody shows or sends another's token without having been given it. That it was sent to someone
+// else, or is still on its way, isn't enough.
+pub proof fn only_uses_what_it_was_given(
+  world: World,
+  side: Side,
+  envelope: Envelope,
+  token: Token,
+) {
+  claim if can_show(world, side, token) { is_entitled(world, :party(side), token) }
+  claim if world.sent.has(envelope) and carries(envelope.message, token) {
+    is_entitled(world, envelope.from, token)
+  }
 }
 
 pub proof fn contracts_last(earlier: World, world: World, holder: Side, deal: Deal) {

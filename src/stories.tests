@@ -119,8 +119,12 @@ fn judge(story: Story) {
   expect not (rulings.any(line => line.contains("cancellation"))
     and rulings.any(line => line.contains("completion")))
 
+  audit.check_links(trace)
+  _ = audit.check_tokens(trace, "arbiter")
   parties = [holdings(printed, "alice"), holdings(printed, "bob")]
   for party in parties {
+    evidence = party.tokens.filter(token => not token.starts_with("anything"))
+    expect Set.of(evidence) == audit.check_tokens(trace, party.name)
     audit.check_timeouts(trace, party.name, story.scripted)
     if story.ending == :rebooted { expect audit.can_reach_arbiter(trace, party.name) }
     if party.heading.contains("waiting") { expect not audit.can_reach_arbiter(trace, party.name) }

@@ -1,6 +1,6 @@
 // What the words in the guarantees mean. These only look at data, and on purpose call none of the
 // code that they judge, so a slip in that code can't change what's promised.
-import ./tokens { Deal, Side, Token }
+import ./tokens { Deal, Message, Node, Side, Token }
 import ./world { Player, World }
 
 pub spec fn player(world: World, side: Side) -> Player {
@@ -11,6 +11,20 @@ pub spec fn player(world: World, side: Side) -> Player {
 }
 
 pub spec fn is_honest(world: World, side: Side) -> Bool { player(world, side) is :honest(_) }
+
+pub spec fn is_written_by(token: Token, node: Node) -> Bool {
+  match token {
+    :promise(side, _) | :signature(side, _) | :cancel_request(side, _) => node == :party(side)
+    :cancellation(_) | :completion(_) => node == :arbiter
+  }
+}
+
+pub spec fn carries(message: Message, token: Token) -> Bool {
+  match message {
+    :single(only) => token == only
+    :pair(first, second) => token == first or token == second
+  }
+}
 
 // Whether a side could lay this token before a court.
 pub spec fn can_show(world: World, side: Side, token: Token) -> Bool {
@@ -29,6 +43,15 @@ pub spec fn is_free_to_cheater(token: Token, cheater: Side, this_exchange: Int) 
     :completion(deal) => deal.exchange != this_exchange
     :cancellation(exchange) => exchange != this_exchange
   }
+}
+
+// Whether a node may use a token: it wrote it, it was given it, or a cheater has it for free.
+pub spec fn is_entitled(world: World, node: Node, token: Token) -> Bool {
+  is_written_by(token, node)
+    or world.given.has((node, token))
+    or (node is :party(side)
+      and not is_honest(world, side)
+      and is_free_to_cheater(token, side, world.exchange))
 }
 
 // A binding contract is both signatures on one text, or the arbiter's completion.

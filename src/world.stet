@@ -3,6 +3,7 @@
 // or never. That covers every delay, loss and crash, since a node saves before it sends.
 import ./arbiter { Arbiter, Refusal, is_request }
 import ./party { Objection, Party, Stage }
+import ./terms
 import ./tokens { Deal, Envelope, Message, Node, Side, Token, binds }
 
 // A cheater follows no rules, and keeps whatever it receives.
@@ -14,6 +15,8 @@ pub type World {
   pub readonly responder: Player,
   pub readonly arbiter: Arbiter,
   pub readonly sent: Set<Envelope> = Set(),
+  // Each token that has been delivered, with the node that it reached.
+  pub readonly given: ProofOnly<SpecSet<(Node, Token)>> = proof_only(SpecSet<(Node, Token)>()),
 }
   claim every side: Side {
     if @player(side) is :honest(party) { party.side == side and party.deal.exchange == @exchange }
@@ -30,6 +33,18 @@ pub type World {
   claim if @arbiter.rulings.get(@exchange) is some(:completion(deal)) {
     @is_genuine(:promise(:initiator, deal)) and @is_genuine(:promise(:responder, deal))
   }
+  // A node only holds, sends or rules on another's token once that has been delivered to it.
+  claim every side: Side {
+    every token in @player(side).evidence() { @came_by(:party(side), token) }
+  }
+  claim every envelope in @sent {
+    match envelope.message {
+      :single(token) => @may_send(envelope.from, token)
+      :pair(first, second) => @may_send(envelope.from, first) and @may_send(envelope.from, second)
+    }
+  }
+  claim every _, ruling in @arbiter.rulings { @was_asked_for(ruling) }
+  claim every method except [seat, deliver] { identical(@given, old @given) }
   claim every method except [seat] { @follows(old self) }
   claim every method except [seat, corrupt] {
     every side: Side { @is_honest(side) == (old self).is_honest(side) }
@@ -65,6 +80,31 @@ pub spec fn World.is_genuine_message(self, message: Message) -> Bool {
   }
 }
 
+pub spec fn World.came_by(self, node: Node, token: Token) -> Bool {
+  token.author() == node or @given.has((node, token))
+}
+
+pub spec fn World.may_send(self, node: Node, token: Token) -> Bool {
+  @came_by(node, token)
+    or (node is :party(side) and not @is_honest(side) and token.exchange() != @exchange)
+}
+
+pub spec fn World.was_asked_for(self, ruling: Token) -> Bool {
+  match ruling {
+    :cancellation(exchange) => @given.has((:arbiter, :cancel_request(:initiator, exchange)))
+    :completion(deal) => @given.has((:arbiter, :promise(:initiator, deal)))
+      and @given.has((:arbiter, :promise(:responder, deal)))
+    else => false
+  }
+}
+
+spec fn with_delivery(given: SpecSet<(Node, Token)>, envelope: Envelope) -> SpecSet<(Node, Token)> {
+  match envelope.message {
+    :single(token) => given.with_key((envelope.to, token))
+    :pair(first, second) => given.with_key((envelope.to, first)).with_key((envelope.to, second))
+  }
+}
+
 // What a node did with a message.
 pub type Effect = kept | ignored(Objection) | ruled | refused(Refusal)
 pub data Delivery { effect: Effect, reply: Envelope? = none }
@@ -76,6 +116,7 @@ pub data Forgery { token: Token }
 pub fn World.new(exchange: Int, initiator_text: Str, responder_text: Str) -> World {
   claim result.initiator is :honest(party) and party.deal.text.value == initiator_text
   claim result.responder is :honest(party) and party.deal.text.value == responder_text
+  claim result.given.is_empty() and result.sent.is_empty()
 
   World {
     exchange,
@@ -142,6 +183,15 @@ pub fn World.time_out(edit self, side: Side) -> Envelope? {
 pub fn World.deliver(edit self, envelope: Envelope) -> Delivery {
   require @sent.has(envelope)
 
+  // Only the addressee is given anything, and only what's in the envelope.
+  claim every node: Node {
+    every token: Token {
+      @given.has((node, token))
+        == ((old @given).has((node, token))
+          or (node == envelope.to and terms.carries(envelope.message, token)))
+    }
+  }
+
   // The arbiter answers a request with its ruling, and that ruling ends an honest party's wait.
   claim if envelope.to == :arbiter and is_request(envelope.message, @exchange) {
     result.reply is some(reply)
@@ -159,6 +209,7 @@ pub fn World.deliver(edit self, envelope: Envelope) -> Delivery {
     @stage(side) is some(:bound | :canceled)
   }
 
+  @given = proof_only(with_delivery(@given, envelope))
   delivery = match envelope.to {
     :party(side) => @seat(side).receive(envelope.message)
     :arbiter => consult(edit @arbiter, envelope)
@@ -173,6 +224,13 @@ pub fn World.corrupt(edit self, side: Side) { @seat(side) = :cheater(@player(sid
 
 pub fn World.send_by_hand(edit self, side: Side, to: Node, message: Message) -> Envelope {
   require not @is_honest(side)
+
+  // A cheater can send whatever it holds, so the guarantees don't rest on a tame one.
+  claim succeeds == match message {
+    :single(token) => terms.can_show(old self, side, token)
+    :pair(first, second) =>
+      terms.can_show(old self, side, first) and terms.can_show(old self, side, second)
+  }
 
   for token in message.tokens() {
     if not @holds(side, token) { fail Forgery { token } }
