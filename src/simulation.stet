@@ -1,5 +1,5 @@
 // Adds a clock, a faulty network and crashes to a World. This only chooses which of the World's
-// steps comes next, so it can't break what's proved of them.
+// steps comes next.
 import ./tokens { Envelope, Message, Node, Side, Token }
 import ./world { Effect, World }
 
@@ -61,15 +61,29 @@ pub type Simulation {
   in_flight: Heap<Flight> = Heap(),
   timers: Map<Side, Timer> = Map(),
 }
+  // No step, such as a restart, loses a ruling or a token, or changes a party's terms.
+  claim every method { @world.follows(old @world) }
 
 // The initiator starts when the clock first runs, so that faults can be set up before then.
 pub fn Simulation.new(take world: World) -> Simulation {
+  claim identical(result.world, world)
+
   var simulation = Simulation { world }
   simulation.reset_timer(:initiator)
   simulation
 }
 
 pub fn Simulation.apply(edit self, action: Action) {
+  // A side stays honest until the script says otherwise.
+  claim every side: Side {
+    @world.is_honest(side) == ((old @world).is_honest(side) and action != :cheat(side))
+  }
+
+  // A fault by itself gives nobody anything, and takes nothing away.
+  claim if action is :link(_, _) | :crash(_) | :crash_before_sending(_) | :restart(_) {
+    identical(@world, old @world)
+  }
+
   match action {
     :wait(seconds) => {
       end = @now + seconds
@@ -94,6 +108,8 @@ pub fn Simulation.apply(edit self, action: Action) {
 // Runs until nothing more can happen. No fault will be mended from here on, so each party asks the
 // arbiter at most once more: a second request could only fare the same.
 pub fn Simulation.finish(edit self) {
+  claim every side: Side { @world.is_honest(side) == (old @world).is_honest(side) }
+
   while @next_time() is some(time) { @advance(time, may_retry: false) }
 }
 

@@ -45,6 +45,11 @@ pub type World {
   }
   claim every _, ruling in @arbiter.rulings { @was_asked_for(ruling) }
   claim every method except [seat, deliver] { identical(@given, old @given) }
+  // It takes a timeout or a cheater to send the arbiter anything.
+  claim every envelope in @sent { envelope.from != :arbiter or envelope.to != :arbiter }
+  claim every method except [seat, time_out, send_by_hand] {
+    every envelope in @sent { envelope.to != :arbiter or (old @sent).has(envelope) }
+  }
   claim every method except [seat] { @follows(old self) }
   claim every method except [seat, corrupt] {
     every side: Side { @is_honest(side) == (old self).is_honest(side) }
@@ -54,8 +59,8 @@ pub type World {
 pub spec fn World.follows(self, earlier: World) -> Bool {
   @exchange == earlier.exchange
     and (every envelope in earlier.sent { @sent.has(envelope) })
-    and (if earlier.arbiter.rulings.get(@exchange) is some(ruling) {
-      @arbiter.rulings.get(@exchange) == ruling
+    and (every exchange, ruling in earlier.arbiter.rulings {
+      @arbiter.rulings.get(exchange) == ruling
     })
     and every side: Side {
       (every token in earlier.player(side).evidence() { @player(side).evidence().has(token) })
