@@ -1,5 +1,6 @@
 // Adds a clock, a faulty network and crashes to a World. This only chooses which of the World's
 // steps comes next.
+import ./terms
 import ./tokens { Envelope, Message, Node, Side, Token }
 import ./world { Effect, World }
 
@@ -63,17 +64,38 @@ pub type Simulation {
 }
   // No step, such as a restart, loses a ruling or a token, or changes a party's terms.
   claim every method { @world.follows(old @world) }
+  claim every method except [apply, cheat] {
+    every side: Side { @world.is_honest(side) == (old @world).is_honest(side) }
+  }
+  // Only the initiator is woken to start.
+  claim if @timers.has(:responder) { @world.stage(:responder) != :idle }
+  // The network only carries, or repeats, what a node has sent.
+  claim every flight in @in_flight.items() { @world.sent.has(flight.envelope) }
+  claim every _, link in @links {
+    if link.latest is some(envelope) { @world.sent.has(envelope) }
+  }
+
+// A party that's up and waiting has a timer running, so it will ask the arbiter.
+pub spec fn Simulation.has_timers(self) -> Bool {
+  every side: Side {
+    if terms.is_waiting(@world, side) and not @down.has(:party(side)) { @timers.has(side) }
+  }
+}
 
 // The initiator starts when the clock first runs, so that faults can be set up before then.
 pub fn Simulation.new(take world: World) -> Simulation {
   claim identical(result.world, world)
+  claim result.has_timers()
 
   var simulation = Simulation { world }
   simulation.reset_timer(:initiator)
+  simulation.reset_timer(:responder)
   simulation
 }
 
 pub fn Simulation.apply(edit self, action: Action) {
+  claim if (old self).has_timers() { @has_timers() }
+
   // A side stays honest until the script says otherwise.
   claim every side: Side {
     @world.is_honest(side) == ((old @world).is_honest(side) and action != :cheat(side))
@@ -87,7 +109,13 @@ pub fn Simulation.apply(edit self, action: Action) {
   match action {
     :wait(seconds) => {
       end = @now + seconds
-      while @next_time() is some(time) and time <= end { @advance(time, may_retry: true) }
+      while @next_time() is some(time) and time <= end {
+        invariant if (old self).has_timers() { @has_timers() }
+        invariant every side: Side { @world.is_honest(side) == (old @world).is_honest(side) }
+
+        @advance(time, may_retry: true)
+      }
+
       @now = end
     }
     :link(link, fault) => @disturb(link, fault)
@@ -108,8 +136,6 @@ pub fn Simulation.apply(edit self, action: Action) {
 // Runs until nothing more can happen. No fault will be mended from here on, so each party asks the
 // arbiter at most once more: a second request could only fare the same.
 pub fn Simulation.finish(edit self) {
-  claim every side: Side { @world.is_honest(side) == (old @world).is_honest(side) }
-
   while @next_time() is some(time) { @advance(time, may_retry: false) }
 }
 
@@ -121,6 +147,8 @@ fn Simulation.next_time(self) -> Int? {
 
 // Takes one step that's due. Messages go before timers, and the initiator before the responder.
 fn Simulation.advance(edit self, time: Int, may_retry: Bool) {
+  claim if may_retry and (old self).has_timers() { @has_timers() }
+
   @now = time
   if @in_flight.peek()?.arrival == time and @in_flight.pop(arrives_first) is some(flight) {
     @arrive(flight.envelope)
@@ -132,6 +160,10 @@ fn Simulation.advance(edit self, time: Int, may_retry: Bool) {
 fn arrives_first(a: Flight, b: Flight) -> Bool { (a.arrival, a.sequence) < (b.arrival, b.sequence) }
 
 fn Simulation.arrive(edit self, envelope: Envelope) {
+  proved require @world.sent.has(envelope)
+
+  claim if (old self).has_timers() { @has_timers() }
+
   if @down.has(envelope.to) { return @record(:missed(envelope)) }
   delivery = @world.deliver(envelope)
   @record(:delivered(envelope, delivery.effect))
@@ -140,6 +172,8 @@ fn Simulation.arrive(edit self, envelope: Envelope) {
 }
 
 fn Simulation.wake(edit self, side: Side, may_retry: Bool) {
+  claim if may_retry and (old self).has_timers() { @has_timers() }
+
   timer = @timers.swap_remove(side) else panic("only a timer wakes a party")
   if @world.stage(side) == :idle {
     opening = @world.start()
@@ -157,6 +191,10 @@ fn Simulation.wake(edit self, side: Side, may_retry: Bool) {
 }
 
 fn Simulation.reset_timer(edit self, side: Side) {
+  claim identical(self, Simulation { ..old self, timers: @timers })
+  claim @timers.has(side.other()) == (old @timers).has(side.other())
+  claim if terms.is_waiting(@world, side) { @timers.has(side) }
+
   stage = @world.stage(side)
   if side == :initiator and stage == :idle {
     @timers[side] = Timer { due: @now }
@@ -168,6 +206,11 @@ fn Simulation.reset_timer(edit self, side: Side) {
 }
 
 fn Simulation.send(edit self, outgoing: Envelope?) {
+  proved require if outgoing is some(envelope) { @world.sent.has(envelope) }
+
+  claim identical(@world, old @world)
+  claim if (old self).has_timers() { @has_timers() }
+
   envelope = outgoing else return
   if @about_to_crash.has(envelope.from) { return @crash(envelope.from, envelope.message) }
   @record(:sent(envelope))
@@ -175,6 +218,8 @@ fn Simulation.send(edit self, outgoing: Envelope?) {
 }
 
 fn Simulation.carry(edit self, envelope: Envelope) {
+  proved require @world.sent.has(envelope)
+
   edit link = @links.get_or_insert(Link { from: envelope.from, to: envelope.to }, LinkState {})
   link.latest = envelope
   if link.is_cut { return @record(:lost(envelope)) }

@@ -120,3 +120,12 @@ test "a cheater does nothing by itself" {
   expect run([:cheat(:initiator)]).world.sent.is_empty()
   expect run([:wait(1), :cheat(:initiator), :wait(100)]).timeouts(:initiator).is_empty()
 }
+
+test "a party that's already waiting when the simulation begins has a timer" {
+  var world = World.new(1, bicycle().text.value, bicycle().text.value)
+  promise = world.start() else panic("the initiator opens")
+  _ = world.deliver(promise)
+  var simulation = Simulation.new(world)
+  simulation.finish()
+  expect simulation.stages() == (:canceled, :canceled)
+}
