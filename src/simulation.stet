@@ -1,5 +1,6 @@
 // Adds a clock, a faulty network and crashes to a World. This only chooses which of the World's
 // steps comes next.
+import ./arbiter { is_request }
 import ./terms
 import ./tokens { Envelope, Message, Node, Side, Token }
 import ./world { Effect, World }
@@ -82,6 +83,35 @@ pub spec fn Simulation.has_timers(self) -> Bool {
   }
 }
 
+// The party and the arbiter are up, and the links between them work both ways.
+pub spec fn Simulation.can_reach_arbiter(self, side: Side) -> Bool {
+  not @down.has(:party(side))
+    and not @down.has(:arbiter)
+    and @is_working(Link { from: :party(side), to: :arbiter })
+    and @is_working(Link { from: :arbiter, to: :party(side) })
+}
+
+spec fn Simulation.is_working(self, link: Link) -> Bool { @links.get(link)?.is_cut != true }
+
+// If this party is waiting and can reach the arbiter, it's going to ask, or its request or the
+// answer is on the way.
+spec fn Simulation.is_served(self, side: Side) -> Bool {
+  if terms.is_waiting(@world, side) and @can_reach_arbiter(side) {
+    @timers.has(side) or any flight in @in_flight.items() { is_help(@world, flight.envelope, side) }
+  }
+}
+
+spec fn is_help(world: World, envelope: Envelope, side: Side) -> Bool {
+  if envelope.to == :arbiter {
+    envelope.from == :party(side) and is_request(envelope.message, world.exchange)
+  } else {
+    envelope.from == :arbiter
+      and envelope.to == :party(side)
+      and envelope.message is :single(ruling)
+      and world.arbiter.rulings.get(world.exchange) == ruling
+  }
+}
+
 // The initiator starts when the clock first runs, so that faults can be set up before then.
 pub fn Simulation.new(take world: World) -> Simulation {
   claim identical(result.world, world)
@@ -136,10 +166,25 @@ pub fn Simulation.apply(edit self, action: Action) {
 // Runs until nothing more can happen. No fault will be mended from here on, so each party asks the
 // arbiter at most once more: a second request could only fare the same.
 pub fn Simulation.finish(edit self) {
-  while @next_time() is some(time) { @advance(time, may_retry: false) }
+  // Nobody who can reach the arbiter is left waiting.
+  claim if (old self).has_timers() {
+    every side: Side {
+      not (@can_reach_arbiter(side) and terms.is_waiting(@world, side))
+    }
+  }
+
+  while @next_time() is some(time) {
+    invariant if (old self).has_timers() {
+      every side: Side { @is_served(side) }
+    }
+
+    @advance(time, may_retry: false)
+  }
 }
 
 fn Simulation.next_time(self) -> Int? {
+  claim (result is none) == (@timers.is_empty() and @in_flight.is_empty())
+
   var times = @timers.map((_, timer) => timer.due)
   if @in_flight.peek() is some(flight) { times.push(flight.arrival) }
   times.min()
@@ -148,6 +193,9 @@ fn Simulation.next_time(self) -> Int? {
 // Takes one step that's due. Messages go before timers, and the initiator before the responder.
 fn Simulation.advance(edit self, time: Int, may_retry: Bool) {
   claim if may_retry and (old self).has_timers() { @has_timers() }
+  claim every party: Side {
+    if (old self).is_served(party) { @is_served(party) }
+  }
 
   @now = time
   if @in_flight.peek()?.arrival == time and @in_flight.pop(arrives_first) is some(flight) {
@@ -163,6 +211,9 @@ fn Simulation.arrive(edit self, envelope: Envelope) {
   proved require @world.sent.has(envelope)
 
   claim if (old self).has_timers() { @has_timers() }
+  claim every party: Side {
+    if (old self).is_served(party) or is_help(old @world, envelope, party) { @is_served(party) }
+  }
 
   if @down.has(envelope.to) { return @record(:missed(envelope)) }
   delivery = @world.deliver(envelope)
@@ -173,6 +224,9 @@ fn Simulation.arrive(edit self, envelope: Envelope) {
 
 fn Simulation.wake(edit self, side: Side, may_retry: Bool) {
   claim if may_retry and (old self).has_timers() { @has_timers() }
+  claim every party: Side {
+    if (old self).is_served(party) { @is_served(party) }
+  }
 
   timer = @timers.swap_remove(side) else panic("only a timer wakes a party")
   if @world.stage(side) == :idle {
@@ -210,6 +264,12 @@ fn Simulation.send(edit self, outgoing: Envelope?) {
 
   claim identical(@world, old @world)
   claim if (old self).has_timers() { @has_timers() }
+  claim every party: Side {
+    if (old self).is_served(party)
+        or (outgoing is some(envelope) and is_help(@world, envelope, party)) {
+      @is_served(party)
+    }
+  }
 
   envelope = outgoing else return
   if @about_to_crash.has(envelope.from) { return @crash(envelope.from, envelope.message) }
