@@ -60,6 +60,47 @@ pub proof fn never_left_behind(world: World, honest: Side, holder: Side, deal: D
   }
 }
 
+// If this side is honest, nobody holds a contract on any other text.
+pub spec fn is_only_bound_to(world: World, side: Side, text: Str) -> Bool {
+  if is_honest(world, side) {
+    every holder: Side {
+      every deal: Deal {
+        if has_contract(world, holder, deal) { deal.text.value == text }
+      }
+    }
+  }
+}
+
+// If this side is honest, it isn't waiting, and it has every contract that anyone has.
+pub spec fn ends_well(world: World, side: Side) -> Bool {
+  if is_honest(world, side) {
+    not is_waiting(world, side) and every holder: Side {
+      every deal: Deal {
+        if has_contract(world, holder, deal) { has_contract(world, side, deal) }
+      }
+    }
+  }
+}
+
+pub proof fn outcome_is_fair(world: World, side: Side) {
+  claim if player(world, side) is :honest(party) {
+    is_only_bound_to(world, side, party.deal.text.value)
+  }
+
+  claim if not is_waiting(world, side) { ends_well(world, side) }
+
+  prove every holder: Side {
+    every deal: Deal {
+      if player(world, side) is :honest(party) and has_contract(world, holder, deal) {
+        party.deal == deal and (is_waiting(world, side) or has_contract(world, side, deal))
+      }
+    }
+  } by {
+    bound_only_as_promised(world, side, holder, deal)
+    never_left_behind(world, side, holder, deal)
+  }
+}
+
 // If anyone holds a contract, an honest party that reaches the arbiter holds it too.
 pub fn is_fair(
   edit world: World,

@@ -5,10 +5,13 @@
 import cli
 import io
 import system
+import ./guarantees
 import ./names { of_node, of_side }
 import ./report
-import ./script { ScriptError }
+import ./script { Script, ScriptError }
 import ./simulation { Mistake, Simulation }
+import ./terms
+import ./tokens { Side }
 import ./world { World }
 
 // Plays out a script of a contract signing, and shows the evidence that each side ends up with.
@@ -20,16 +23,56 @@ Options is cli.Cli { script as "SCRIPT" }
 
 fn play(source: Str) -> Text {
   parsed = script.parse(source)
+  report.describe(simulate_script(parsed), parsed.contract.text.value)
+}
+
+fn simulate_script(parsed: Script) -> Simulation {
+  // A side is honest unless a line makes it cheat, and nobody can bind it to a text it didn't read.
+  claim if succeeds {
+    every side: Side {
+      terms.is_honest(result.world, side)
+        == every step in parsed.steps { step.action != :cheat(side) }
+    }
+  }
+
+  claim if succeeds {
+    every side: Side {
+      guarantees.is_only_bound_to(result.world, side, parsed.text_for(side))
+    }
+  }
+
+  // An honest side that can reach the arbiter ends up with an answer, and with any contract there
+  // is.
+  claim if succeeds {
+    every side: Side {
+      if result.can_reach_arbiter(side) { guarantees.ends_well(result.world, side) }
+    }
+  }
+
   world = World.new(names.this_exchange, parsed.text_for(:initiator), parsed.text_for(:responder))
   var simulation = Simulation.new(world)
-  for step in parsed.steps {
+  for index, step in parsed.steps {
+    invariant simulation.has_timers()
+    invariant every side: Side {
+      terms.is_honest(simulation.world, side)
+        == every done in parsed.steps[..index] { done.action != :cheat(side) }
+    }
+
+    invariant every side: Side {
+      if terms.player(simulation.world, side) is :honest(party) {
+        party.deal.text.value == parsed.text_for(side)
+      }
+    }
+
     simulation.apply(step.action) catch mistake {
       fail ScriptError { line: step.line, message: explain(mistake) }
     }
   }
 
   simulation.finish()
-  report.describe(simulation, parsed.contract.text.value)
+  proof guarantees.outcome_is_fair(simulation.world, :initiator)
+  proof guarantees.outcome_is_fair(simulation.world, :responder)
+  simulation
 }
 
 fn explain(mistake: Mistake) -> Text {
