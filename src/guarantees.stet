@@ -11,6 +11,14 @@ pub proof fn never_canceled_and_completed(world: World, one: Side, other: Side, 
     and can_show(world, other, :completion(deal)))
 }
 
+// Nor are both ever sent, even in messages that are lost.
+pub proof fn never_sends_both_rulings(world: World, one: Envelope, other: Envelope, deal: Deal) {
+  require deal.exchange == world.exchange and world.sent.has(one) and world.sent.has(other)
+
+  claim not (carries(one.message, :cancellation(deal.exchange))
+    and carries(other.message, :completion(deal)))
+}
+
 // If anyone holds a contract, an honest party has promised that very text.
 pub proof fn bound_only_as_promised(world: World, honest: Side, holder: Side, deal: Deal) {
   require has_contract(world, holder, deal)

@@ -34,6 +34,13 @@ test "a mistake has its exit code, and prints no report" with scenarios {
       == failure(1, "line 2: bob has sent alice nothing to repeat")
     expect run_command("", input: "contract \"a\"\nbob restarts")
       == failure(1, "line 2: bob hasn't crashed")
+    expect run_command("", input: "contract \"a\"\nbob crashes\nbob crashes")
+      == failure(1, "line 3: bob is down")
+    expect run_command("", input: "contract \"a\"\nbob cheats\nbob cheats")
+      == failure(1, "line 3: bob is already cheating")
+    expect run_command("", input: "contract \"a\"\nbob sends bob's promise to alice")
+      == failure(1, "line 2: bob follows the rules until: bob cheats")
+    expect run_command("--dance").exit_code == 2
     scenarios.write_file("binary", [u8(0xff)])
     expect run_command("binary") == failure(1, "the script isn't UTF-8")
     expect run_command("--help").stdout.contains("usage")

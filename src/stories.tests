@@ -95,11 +95,17 @@ fn stories(seed: u64, cheaters: [Side]) -> List<Story> {
 type Holdings { name: Text, heading: Text, tokens: List<Text> }
 
 fn holdings(printed: Str, name: Str) -> Holdings {
-  paragraph = printed.split_text("\n\n").first_where(part => part.starts_with("{name} is "))
-    else panic("each party has a paragraph")
-  lines = paragraph.lines()
-  Holdings { name, heading: lines[0], tokens: lines[1..].map(line => "{line.trim()}") }
+  lines = paragraph(printed, "{name} is ")
+  Holdings { name, heading: lines[0], tokens: listed(lines) }
 }
+
+fn paragraph(printed: Str, opening: Str) -> List<Text> {
+  found = printed.split_text("\n\n").first_where(part => part.starts_with(opening))
+    else panic("each node has a paragraph")
+  found.lines().map(line => "{line.trim()}")
+}
+
+fn listed(lines: [Text]) -> List<Text> { copy lines[1..] }
 
 fn Holdings.is_honest(self) -> Bool { @heading.contains(" is honest,") }
 
@@ -120,11 +126,14 @@ fn judge(story: Story) {
     and rulings.any(line => line.contains("completion")))
 
   audit.check_links(trace)
-  _ = audit.check_tokens(trace, "arbiter")
+  issued = audit.check_tokens(trace, "arbiter").filter(token => token.starts_with("arbiter's"))
+  expect Set.of(listed(paragraph(printed, "arbiter has issued"))) == issued
   parties = [holdings(printed, "alice"), holdings(printed, "bob")]
   for party in parties {
     evidence = party.tokens.filter(token => not token.starts_with("anything"))
     expect Set.of(evidence) == audit.check_tokens(trace, party.name)
+    expect party.heading.contains("is released")
+      == (party.is_honest() and party.tokens.has("arbiter's cancellation"))
     audit.check_timeouts(trace, party.name, story.scripted)
     if story.ending == :rebooted { expect audit.can_reach_arbiter(trace, party.name) }
     if party.heading.contains("waiting") { expect not audit.can_reach_arbiter(trace, party.name) }

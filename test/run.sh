@@ -22,6 +22,11 @@ echo 'contract "a deal"' > deal
 expect_exit 0 "$PROGRAM" deal
 expect_text out 'Both hold a binding contract on "a deal".'
 
+if [ -c /dev/full ]; then
+  expect_exit 3 sh -c '"$PROGRAM" deal > /dev/full'
+  expect_text err 'the output is incomplete'
+fi
+
 echo 'dance' >> deal
 expect_exit 1 "$PROGRAM" < deal
 expect_text err 'line 2: expected a statement'
