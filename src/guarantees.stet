@@ -125,7 +125,6 @@ pub fn is_fair(
   proof bound_only_as_promised(world, honest, holder, deal)
   reach_arbiter(edit world, honest, on_the_way, on_the_way_back)
   proof contracts_last(old world, world, holder, deal)
-  proof terms.code_agrees_on_stages(world, honest)
   proof never_left_behind(world, honest, holder, deal)
 }
 
@@ -139,7 +138,6 @@ pub fn is_timely(edit world: World, honest: Side, on_the_way: [Step], on_the_way
       or party.evidence.has(:cancellation(world.exchange)))
 
   reach_arbiter(edit world, honest, on_the_way, on_the_way_back)
-  proof terms.code_agrees_on_stages(world, honest)
 }
 
 // If they agree on the text and four messages arrive in time, both hold the contract. So the claims
@@ -201,9 +199,7 @@ fn ask(edit world: World, honest: Side, on_the_way: [Step]) -> Envelope? {
   spec asked = world
   interfere(edit world, honest, on_the_way)
   proof later_still(old world, asked, world, honest)
-  spec arriving = world
   answer = world.deliver(request).reply
-  proof later_still(old world, arriving, world, honest)
   answer
 }
 

@@ -41,8 +41,7 @@ fn simulate_script(parsed: Script) -> Simulation {
     }
   }
 
-  // An honest side that can reach the arbiter ends up with an answer, and with any contract there
-  // is.
+  // An honest side that can reach the arbiter isn't left waiting, or without the other's contract.
   claim if succeeds {
     every side: Side {
       if result.can_reach_arbiter(side) { guarantees.ends_well(result.world, side) }
@@ -51,13 +50,8 @@ fn simulate_script(parsed: Script) -> Simulation {
 
   world = World.new(names.this_exchange, parsed.text_for(:initiator), parsed.text_for(:responder))
   var simulation = Simulation.new(world)
-  for index, step in parsed.steps {
-    invariant simulation.has_timers()
-    invariant every side: Side {
-      terms.is_honest(simulation.world, side)
-        == every done in parsed.steps[..index] { done.action != :cheat(side) }
-    }
-
+  for step in parsed.steps {
+    invariant simulation.has_timers()  // `finish` relies on this to leave nobody waiting.
     invariant every side: Side {
       if terms.player(simulation.world, side) is :honest(party) {
         party.deal.text.value == parsed.text_for(side)
@@ -70,8 +64,14 @@ fn simulate_script(parsed: Script) -> Simulation {
   }
 
   simulation.finish()
-  proof guarantees.outcome_is_fair(simulation.world, :initiator)
-  proof guarantees.outcome_is_fair(simulation.world, :responder)
+
+  // The rest is true of any world, and for either side.
+  prove every side: Side {
+    if not terms.is_waiting(simulation.world, side) { guarantees.ends_well(simulation.world, side) }
+  } by {
+    guarantees.outcome_is_fair(simulation.world, side)
+  }
+
   simulation
 }
 
