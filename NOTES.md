@@ -10,6 +10,8 @@
   The spec asks only that both get the contract or neither, so that isn't prevented.
 - **What is "one exchange" if a cheater promises two texts in it?** An exchange is named by its
   number and not by its text, so it gets one ruling, however many texts are shown to the arbiter.
+- **Can a cheater call the arbiter without being stuck?** Here it can, and it gets a ruling, since the
+  arbiter can't tell. Rule 6 is about what honest parties do.
 
 ## Rules that must always hold
 1. The arbiter never both cancels and completes one exchange, even if it crashes.

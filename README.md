@@ -61,33 +61,62 @@ text. End a token with `from exchange 7` to replay one from another exchange: th
 number 1, and a cheater is assumed to hold every token of all the others.
 
 ## What's proved
-These hold for any texts, whatever a cheater sends, whenever parties time out, and however messages
-are delayed, lost or repeated. Most are stated in src/guarantees.stet.
+The rules are numbered as in NOTES.md. src/terms.stet says what it is to hold a token, to hold a
+contract and to be waiting. Those definitions call none of the program's code, which is proved to
+agree with them.
 
-- The arbiter never changes a ruling, so it never both cancels and completes one exchange.
+**Of the protocol,** for any texts, whatever a cheater sends, whenever parties time out, and however
+messages are delayed, lost or repeated (src/guarantees.stet, src/world.stet):
+
+- The arbiter never changes a ruling. A cancellation and a completion of the exchange are never both
+  held, or both sent. (1)
 - If either side holds a binding contract, an honest side holds it too once one of its requests has
-  reached the arbiter and the answer has come back. Anything may happen while those are on their way.
-- The same round trip ends any honest side's wait, with a contract or a cancellation.
+  reached the arbiter and the answer has come back. Anything may happen while those are on their
+  way. (2)
 - The arbiter refuses promises over different texts. If a side is honest, nobody holds a contract on
-  any text but the one that it promised.
-- Once an honest side holds a cancellation, nobody holds or gets a contract in that exchange.
-- Every token of the exchange that's sent or held in the name of the arbiter or an honest side was
-  issued by them.
-- If both are honest and have the same text, four messages that arrive in time bind both. An honest
-  side only calls the arbiter when it times out.
+  any text but the one that it promised. (3)
+- That round trip to the arbiter ends any honest side's wait, with a contract or a cancellation. Once
+  an honest side holds a cancellation, nobody holds or gets a contract in that exchange. (4)
+- Nobody holds or sends another's token unless it has been delivered to them, and the arbiter only
+  rules on tokens that have been delivered to it. The one exception is that a cheater is handed all
+  the tokens of other exchanges. A cheater can send anything that it holds. (5)
+- It takes a timeout or a cheater to send the arbiter anything. If both are honest and have the same
+  text, four messages that arrive in time bind both. (6)
 
-The proofs assume that tokens can't be forged, and that a node saves each step whole before it sends
-and never loses what it saved. A crash is then just lost messages. No real disk is involved.
+**Of the run that the command reports,** for any script that can be played (src/simulation.stet,
+src/main.stet):
+
+- No step loses a ruling or a token. A crash, a restart or a change to a link leaves what every node
+  has saved exactly as it was. (1)
+- The network never invents or alters a message. (5)
+- A side is honest unless a line makes it cheat. If it's honest, nobody holds a contract on any text
+  but the one that the script gave it. (3)
+- Until the script ends, an honest party that's up and waiting always has a timer running. (4)
+- If the run ends with an honest party and the arbiter up, and both links between them working, then
+  that party isn't waiting, and it holds any contract that the other side holds. (2, 4)
+
+**Where the proofs stop.** They assume that tokens can't be forged, and that a node saves each step
+whole before it sends and never loses what it saved. There's no real disk or cryptography. They begin
+after the script has been read, and end before the report is put into words. They don't say when
+anything happens, which nodes are down, which messages are lost, that the run ever starts the
+exchange or comes to an end, or that the program never panics.
 
 ## What's only tested or checked
-- Tested by examples: the definition of a binding contract, which the proofs share with the code, and
-  reading scripts.
-- Tested by examples, and by generated runs that are judged from their printed reports: the timers,
-  links and crashes, that a waiting party does keep asking, and the report itself.
-- Checked on every call: a cheater only sends tokens that it holds, and the network only delivers
-  what was sent.
+- Tested by generated stories, which are judged from their printed reports (src/stories.tests,
+  src/audit.tests):
+  - Each party times out exactly when it should, and every run ends.
+  - Links delay, lose and repeat messages as the trace says, and a node that's down neither receives
+    nor sends.
+  - The arbiter hears nothing, and both are bound, if both are honest, have the same text and get
+    every answer within 10s. So the timing in rule 6 is only tested.
+  - The evidence, the rulings and the outcome in the report match its trace.
+- Tested by examples: reading scripts, that each line has the effect in the table above, which lines
+  are refused, the report's wording and the exit codes.
+- Checked on every call: a cheater only sends tokens that it holds, which the proof of rule 5 relies
+  on, and only a cheater sends by hand.
 
 ## The code
 src/party.stet and src/arbiter.stet have the nodes' rules, over the tokens in src/tokens.stet.
 src/world.stet joins them, and adds cheaters. src/simulation.stet adds time and faults.
-src/script.stet and src/report.stet are the command's input and output.
+src/script.stet and src/report.stet are the command's input and output. src/terms.stet and
+src/guarantees.stet are only for the proofs.
