@@ -114,6 +114,14 @@ test "a cheater that signs and stops listening may be left with nothing" {
   )
 }
 
+test "texts that differ in half of a character don't make a contract" {
+  source = """
+    contract "pay \\ud83d"
+    bob reads "pay \\ud83e"
+    """
+  expect play(source) fails ScriptError { line: 1, .. }
+}
+
 // Changes one byte of a valid script, or cuts it off there.
 test "a damaged script doesn't hang the program, or make it panic" (position: u16, new_byte: u8?) {
   var input = copy each(slow_promise, arbiter_crash, swapped_text)
