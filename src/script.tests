@@ -21,6 +21,34 @@ test "any text can be a contract" (text: Text) {
   expect parse("contract {json.quote(text)}").contract.text.value == text
 }
 
+// The texts that each place in a script gives, if it's spelled this way. A mistake gives none.
+fn texts_read(spelling: Str) -> List<Text> {
+  var texts = List<Text>()
+  texts.push(parse("contract {spelling}").contract.text.value) catch _ {}
+  texts.push(parse("contract \"\"\nbob reads {spelling}").text_for(:responder)) catch _ {}
+  sent = actions("bob sends bob's promise on {spelling} to alice") catch _ { [] }
+  if sent is [:send_by_hand(_, _, :single(:promise(_, deal)))] { texts.push(deal.text.value) }
+  texts
+}
+
+// If reading lost anything, two different texts could become one, and their promises would combine.
+fn expect_exact_reading(units: [u16]) {
+  texts = texts_read("\"{units.map(unit => "\\u{Int(unit).hex(4)}").join("")}\"")
+  is_text = Text.from_utf16(units).to_utf16() == units
+  expect texts.size == if is_text { 3 } else { 0 }
+  expect texts.all(text => text.to_utf16() == units)
+}
+
+test "a text is read exactly as it's spelled, or else refused" (units: List<u16>) {
+  expect_exact_reading(units)
+}
+
+const edge_units: [u16] = [0, 0x22, 0x5c, 0xd7ff, 0xd800, 0xdbff, 0xdc00, 0xdfff, 0xe000, 0xfffd]
+
+test "so is any mix of the escapes that are read specially" {
+  expect_exact_reading([each(edge_units), each(edge_units), each(edge_units)])
+}
+
 test "a party may read a different text" {
   script = parse("contract \"a deal\"\nbob reads \"a steal\"")
   expect script.text_for(:initiator) == "a deal" and script.text_for(:responder) == "a steal"
