@@ -23,7 +23,8 @@
 6. The arbiter hears nothing of an exchange in which nobody gets stuck.
 
 ## Other rules that a user would notice
-- Texts are compared byte for byte.
+- Texts are compared byte for byte, once their escapes have been read. A text with half of a surrogate
+  pair, such as a lone `\ud83d`, is a mistake in the script.
 - A party waits twice as long before each new request to the arbiter. A restart sets that back to 10s.
 - After a script's last line, each party asks the arbiter at most once more. If that gets no answer,
   it's reported as still waiting.

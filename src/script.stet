@@ -135,6 +135,11 @@ fn parse_seconds(word: Str) -> u32 {
 }
 
 fn parse_text(word: Str) -> Text {
+  // The decoder reads every such half as U+FFFD, which would make different texts equal.
+  if json.has_lone_surrogate(word) {
+    fail unexpected("a text without half of a surrogate pair", word)
+  }
+
   json.try_decode<Text>(word)
     else fail unexpected("a text in double quotes, escaped as in JSON", word)
 }

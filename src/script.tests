@@ -82,6 +82,9 @@ test "a mistake is explained" {
   expect mistake(`bob reads "x\"`) == "the text has no closing quote"
   expect mistake("bob reads x")
     == "expected a text in double quotes, escaped as in JSON, but found x"
+  expect mistake(`bob reads "\ud83d"`)
+    == `expected a text without half of a surrogate pair, but found "\ud83d"`
+  expect mistake(`bob reads "\\ud83d"`) == "none"
   expect mistake("wait 1s\nbob reads \"x\"") == "at line 3"
   expect mistake("bob reads \"x\"\nbob reads \"y\"") == "at line 3"
 }
