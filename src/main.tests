@@ -122,6 +122,11 @@ test "texts that differ in half of a character don't make a contract" {
   expect play(source) fails ScriptError { line: 1, .. }
 }
 
+test "the report names the very text that was signed, even if that has direction marks" {
+  expect play(`contract "pay \u200f80\u200e"`)
+    .ends_with("\nBoth hold a binding contract on \"pay \\u200f80\\u200e\".\n")
+}
+
 // Changes one byte of a valid script, or cuts it off there.
 test "a damaged script doesn't hang the program, or make it panic" (position: u16, new_byte: u8?) {
   var input = copy each(slow_promise, arbiter_crash, swapped_text)
