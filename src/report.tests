@@ -1,3 +1,4 @@
+import json
 import ./simulation { Action, Link }
 
 fn report(actions: [Action], responder_text: Str = "a deal") -> Text {
@@ -78,4 +79,34 @@ test "an outcome that may still change says so" {
 
 test "a contract's text can't add a line or control the terminal" {
   expect quoted("a\n\"b\"\u{1b}[2J\u{202e}é") == `"a\n\"b\"\u001b[2J` + "\u{fffd}é\""
+}
+
+// What a reader would take a quoted text to be, if it's safe to show.
+fn read_back(shown: Str) -> Text? {
+  if shown.char_list().any(char => char.is_unsafe_to_print()) { return none }
+  json.try_decode<Text>(shown)
+}
+
+test "every character is shown safely, and can be read back" {
+  plane = u32(each(0..=16))
+  var text = ""
+  for code in plane << 16..(plane + 1) << 16 {
+    if Char.of(code) is some(char) { text.push_char(char) }
+  }
+
+  is_exact = read_back(quoted(text)) == text
+  expect is_exact
+}
+
+test "every text in a report can be read back" (middle: Text) {
+  heading = "1{middle}"
+  signed = "2{middle}"
+  var simulation = Simulation.new(World.new(this_exchange, signed, signed))
+  simulation.finish()
+  texts = describe(simulation, heading).lines().filter_map(line => {
+    read_back(line[try line.find('"')..=try line.find_last('"')])
+  })
+
+  // The trace and the evidence have 8 tokens each, and then there's the outcome.
+  expect texts == [heading] + List.filled(17, signed)
 }
