@@ -25,6 +25,8 @@
 ## Other rules that a user would notice
 - Texts are compared byte for byte, once their escapes have been read. A text with half of a surrogate
   pair, such as a lone `\ud83d`, is a mistake in the script.
+- The report quotes a text as a script would, with control characters and direction marks escaped.
+  Letters that only look alike, and other invisible characters, are printed as they are.
 - A party waits twice as long before each new request to the arbiter. A restart sets that back to 10s.
 - After a script's last line, each party asks the arbiter at most once more. If that gets no answer,
   it's reported as still waiting.

@@ -78,7 +78,7 @@ test "an outcome that may still change says so" {
 }
 
 test "a contract's text can't add a line or control the terminal" {
-  expect quoted("a\n\"b\"\u{1b}[2J\u{202e}é") == `"a\n\"b\"\u001b[2J` + "\u{fffd}é\""
+  expect quoted("a\n\"b\"\u{1b}[2J\u{202e}é") == `"a\n\"b\"\u001b[2J\u202eé"`
 }
 
 // What a reader would take a quoted text to be, if it's safe to show.
