@@ -127,6 +127,13 @@ test "the report names the very text that was signed, even if that has direction
     .ends_with("\nBoth hold a binding contract on \"pay \\u200f80\\u200e\".\n")
 }
 
+test "a report that quotes a long text many times doesn't have to fit in memory" {
+  source = "contract \"a\"\nalice reads \"{"x".repeat(20_000)}\"\nwait 1s\n"
+    + "link alice to bob repeats\n".repeat(1000)
+  size = tasks.isolated(limits: tasks.Limits { memory: 8 << 20 }, () => play(source).size)
+  expect size > 20_000_000
+}
+
 // Changes one byte of a valid script, or cuts it off there.
 test "a damaged script doesn't hang the program, or make it panic" (position: u16, new_byte: u8?) {
   var input = copy each(slow_promise, arbiter_crash, swapped_text)
