@@ -21,9 +21,10 @@ data Options {
 
 Options is cli.Cli { script as "SCRIPT" }
 
-fn play(source: Str) -> Text {
+// The report only begins once the whole script has been played, so a mistake prints none of it.
+fn play<E>(source: Str, add: fn(Str) fails E) {
   parsed = script.parse(source)
-  report.describe(simulate_script(parsed), parsed.contract.text.value)
+  report.write(simulate_script(parsed), parsed.contract.text.value, add)
 }
 
 fn simulate_script(parsed: Script) -> Simulation {
@@ -96,9 +97,11 @@ fn main() -> u8 {
   options = cli.read<Options>("both-sign") catch e { return cli.report(e) }
   contents = read_script(options.script) catch e { return report_error(2, "{e}") }
   source = contents.utf8() else return report_error(1, "the script isn't UTF-8")
-  output = play(source) catch e { return report_error(1, "line {e.line}: {e.message}") }
-  io.with_stdout(add => add(output)) catch e {
-    return report_error(3, "the output is incomplete: {e}")
+  io.with_stdout(add => play(source, line => add(line))) catch e {
+    return match e {
+      ScriptError(mistake) => report_error(1, "line {mistake.line}: {mistake.message}")
+      io.Error(reason) => report_error(3, "the output is incomplete: {reason}")
+    }
   }
 
   0

@@ -56,7 +56,13 @@ test "a reader that goes away ends the tool with 141" with scenarios {
   })
 }
 
-fn play_example(example: [u8]) -> Text { play(example.utf8_lossy()) }
+fn report_of(source: Str) -> Text {
+  var printed = ""
+  play(source, line => printed.add(line))
+  printed
+}
+
+fn play_example(example: [u8]) -> Text { report_of(example.utf8_lossy()) }
 
 test "a slow promise releases both" {
   played = play_example(slow_promise)
@@ -103,7 +109,7 @@ test "canceling and then signing gains nothing" {
 }
 
 test "a cheater that signs and stops listening may be left with nothing" {
-  played = play("""
+  played = report_of("""
     contract "a deal"
     wait 1s
     alice cheats
@@ -120,17 +126,21 @@ test "texts that differ in half of a character don't make a contract" {
     contract "pay \\ud83d"
     bob reads "pay \\ud83e"
     """
-  expect play(source) fails ScriptError { line: 1, .. }
+  expect report_of(source) fails ScriptError { line: 1, .. }
 }
 
 test "the report names the very text that was signed, even if that has direction marks" {
-  expect play(`contract "pay \u200f80\u200e"`)
+  expect report_of(`contract "pay \u200f80\u200e"`)
     .ends_with("\nBoth hold a binding contract on \"pay \\u200f80\\u200e\".\n")
 }
 
 // Plays a script with too little memory to keep its long text once for each line.
 fn report_size(source: Str) -> Int {
-  tasks.isolated(limits: tasks.Limits { memory: 8 << 20 }, () => play(source).size)
+  tasks.isolated(limits: tasks.Limits { memory: 8 << 20 }, () => {
+    var size = 0
+    play(source, line => { size += line.size })
+    size
+  })
 }
 
 test "a report that quotes a long text many times doesn't have to fit in memory" {

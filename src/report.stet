@@ -6,17 +6,19 @@ import ./simulation { Event, Fault, Simulation }
 import ./tokens { Message, Side, Token }
 import ./world { Effect, World }
 
-// A token's text is only shown where it isn't `contract`.
-pub fn describe(simulation: Simulation, contract: Str) -> Text {
-  var lines: List<Text> = ["Contract {quoted(contract)}", ""]
+// Passes the report to `add` a line at a time, since a trace that keeps quoting a long text can be
+// far larger than its script. A token's text is only shown where it isn't `contract`.
+pub fn write<E>(simulation: Simulation, contract: Str, add: fn(Str) fails E) {
+  add("Contract {quoted(contract)}\n\n")
   for entry in simulation.trace {
-    lines.push("{"{entry.time}s".pad_start(5)}  {describe_event(entry.event, contract)}")
+    add("{"{entry.time}s".pad_start(5)}  {describe_event(entry.event, contract)}\n")
   }
 
+  var lines = List<Text>()
   for side in Side.all { lines += [""] + holdings(simulation.world, side, contract) }
   lines += [""] + rulings(simulation.world, contract)
   lines += [""] + outcome(simulation.world)
-  lines.join("\n") + "\n"
+  for line in lines { add("{line}\n") }
 }
 
 fn describe_event(event: Event, contract: Str) -> Text {

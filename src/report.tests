@@ -1,11 +1,12 @@
 import json
+import ./samples { whole_report }
 import ./simulation { Action, Link }
 
 fn report(actions: [Action], responder_text: Str = "a deal") -> Text {
   var simulation = Simulation.new(World.new(this_exchange, "a deal", responder_text))
   for action in actions { simulation.apply(action) }
   simulation.finish()
-  describe(simulation, "a deal")
+  whole_report(simulation, "a deal")
 }
 
 test "a report has the trace, the evidence and the outcome" {
@@ -103,7 +104,7 @@ test "every text in a report can be read back" (middle: Text) {
   signed = "2{middle}"
   var simulation = Simulation.new(World.new(this_exchange, signed, signed))
   simulation.finish()
-  texts = describe(simulation, heading).lines().filter_map(line => {
+  texts = whole_report(simulation, heading).lines().filter_map(line => {
     read_back(line[try line.find('"')..=try line.find_last('"')])
   })
 

@@ -2,8 +2,7 @@
 // what the proofs leave out: the timers, the links, the crashes and the wording.
 import random
 import ./audit
-import ./report
-import ./samples { bargain, bicycle, other_bicycle }
+import ./samples { bargain, bicycle, other_bicycle, whole_report }
 import ./simulation { Action, Fault, Link, Simulation }
 import ./tokens { Deal, Message, Node, Side, Token }
 import ./world { World }
@@ -74,7 +73,7 @@ fn conclude(take simulation: Simulation, ending: Ending) -> Story {
   simulation.finish()
 
   // No deal has an empty text, so every token is printed with its own.
-  Story { printed: report.describe(simulation, ""), scripted, ending }
+  Story { printed: whole_report(simulation, ""), scripted, ending }
 }
 
 // Plays one story, and gives it each ending.
