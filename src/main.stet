@@ -27,6 +27,11 @@ fn play<E>(source: Str, add: fn(Str) fails E) {
   report.write(simulate_script(parsed), parsed.contract.text.value, add)
 }
 
+// The claim below doesn't use `Script.text_for`, so a slip there can't change what it promises.
+spec fn text_given(parsed: Script, side: Side) -> Text {
+  if parsed.own_copies.get(side) is some(text) { text } else { parsed.contract.text.value }
+}
+
 fn simulate_script(parsed: Script) -> Simulation {
   // A side is honest unless a line makes it cheat, and nobody can bind it to a text it didn't read.
   claim if succeeds {
@@ -38,7 +43,7 @@ fn simulate_script(parsed: Script) -> Simulation {
 
   claim if succeeds {
     every side: Side {
-      guarantees.is_only_bound_to(result.world, side, parsed.text_for(side))
+      guarantees.is_only_bound_to(result.world, side, text_given(parsed, side))
     }
   }
 
