@@ -4,14 +4,22 @@
 - **Does a cancellation void a contract?** Here it doesn't. A cheating initiator can cancel with the
   arbiter and still swap signatures with the responder, and the arbiter can't know. Both sides then
   hold the contract, and it binds. A cancellation only says that the arbiter will never complete
-  that exchange.
+  that exchange, so it doesn't prove to anyone else that there's no contract. Voiding the contract
+  instead would let the initiator back out after the responder was bound.
 - **Is it a gain that one side can choose the outcome?** Here it isn't. An initiator that holds the
   responder's promise can still cancel or complete, and could show that promise to a rival bidder.
-  The spec asks only that both get the contract or neither, so that isn't prevented.
+  A responder that holds the initiator's promise has the same choice, until a cancel-request reaches
+  the arbiter. The spec asks only that both get the contract or neither, so that isn't prevented.
 - **What is "one exchange" if a cheater promises two texts in it?** An exchange is named by its
   number and not by its text, so it gets one ruling, however many texts are shown to the arbiter.
 - **Can a cheater call the arbiter without being stuck?** Here it can, and it gets a ruling, since the
   arbiter can't tell. Rule 6 is about what honest parties do.
+- **Who may use an exchange's number?** Here there are only Alice and Bob, and a token names a role
+  and not a person. A real arbiter would have to tie each number to its two parties, or a stranger
+  could cancel their exchange as its "initiator".
+- **How large can a script be?** There's no limit, but the time grows as a text's size times the
+  number of messages, to about 6s for 400 KB and 16,000 messages. The report grows that way too, if
+  that text isn't the contract's own. Numbering the texts would avoid both, but change the report.
 
 ## Rules that must always hold
 1. The arbiter never both cancels and completes one exchange, even if it crashes.
@@ -35,6 +43,10 @@
 - When things are due at the same moment, messages arrive first, in the order they were sent. Then the
   initiator times out, and then the responder.
 - A change to a link doesn't affect the messages that are already on it.
+- A crash takes the place of a `crashes before sending` that hasn't happened yet.
+- The outcome only says "so far" while an honest party is waiting.
+- A cheater is handed every token of other exchanges, even ones that the arbiter never issued. So a
+  report can show both a cancellation and a completion from one of those.
 - The arbiter doesn't answer a request that it refuses.
 - An honest party keeps only the tokens that it was waiting for, so one that comes too early or too
   late isn't in its evidence.
@@ -42,4 +54,5 @@
   own. A cheater never turns honest again.
 - An attempt to forge a token shows in the trace, and sends nothing. A line that can't be played, such
   as restarting a running node, is a mistake in the script, and no report is printed.
+- A script is UTF-8, and its lines end in LF or CR LF. A lone CR doesn't end a line or a comment.
 - A time in a script is a whole number of seconds, up to 4294967295.

@@ -9,7 +9,8 @@ and prints what happened and the evidence that each side ends up holding.
     echo 'contract "A bicycle for $80"' | tmp/main
 
 It exits with 0 after a report, whatever the outcome, with 1 for a mistake in the script, with 2 for
-a wrong option or a file that can't be read, and with 3 if output was lost.
+a wrong option or a file that can't be read, and with 3 if the report couldn't be written. A closed
+pipe, as with `| head`, ends it with 141.
 
 ## The protocol
 It follows Asokan, Shoup and Waidner's optimistic contract signing. Alice is the initiator.
@@ -110,8 +111,11 @@ exchange or comes to an end, or that the program never panics.
   - The arbiter hears nothing, and both are bound, if both are honest, have the same text and get
     every answer within 10s. So the timing in rule 6 is only tested.
   - The evidence, the rulings and the outcome in the report match its trace.
+- Tested on generated texts: a text is read exactly as it's spelled or else refused, so different
+  texts stay different, and every text in a report can be read back exactly. The proofs of rule 3
+  begin with the texts that were read.
 - Tested by examples: reading scripts, that each line has the effect in the table above, which lines
-  are refused, the report's wording and the exit codes.
+  are refused, the report's wording, the memory that a long report takes and the exit codes.
 - Checked on every call: a cheater only sends tokens that it holds, which the proof of rule 5 relies
   on, and only a cheater sends by hand.
 

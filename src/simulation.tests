@@ -101,6 +101,11 @@ test "an initiator that crashed before sending its signature remembers it, and d
   expect simulation.stages() == (:bound, :bound)
 }
 
+test "a crash takes the place of one that was still to come" {
+  simulation = run([:crash_before_sending(bob), :crash(bob), :restart(bob)])
+  expect simulation.down.is_empty() and simulation.stages() == (:bound, :bound)
+}
+
 test "a node can only crash while it's up, and restart while it's down" {
   node = each(alice, :arbiter)
   expect run([:crash(node), each(Action.crash(node), :crash_before_sending(node))]) fails :is_down(
