@@ -1,27 +1,12 @@
 # Notes
 
 ## Open questions about the spec
-- **Does a cancellation void a contract?** Here it doesn't. A cheating initiator can cancel with the
-  arbiter and still swap signatures with the responder, and the arbiter can't know. Both sides then
-  hold the contract, and it binds. A cancellation only says that the arbiter will never complete
-  that exchange, so it doesn't prove to anyone else that there's no contract. Voiding the contract
-  instead would let the initiator back out after the responder was bound.
-- **Is it a gain that one side can choose the outcome?** Here it isn't. An initiator that holds the
-  responder's promise can still cancel or complete, and could show that promise to a rival bidder.
-  A responder that holds the initiator's promise has the same choice, until a cancel-request reaches
-  the arbiter. The spec asks only that both get the contract or neither, so that isn't prevented.
-- **What is "one exchange" if a cheater promises two texts in it?** An exchange is named by its
-  number and not by its text, so it gets one ruling, however many texts are shown to the arbiter.
-- **Can a cheater call the arbiter without being stuck?** Here it can, and it gets a ruling, since the
-  arbiter can't tell. Rule 6 is about what honest parties do.
-- **Who may use an exchange's number?** Here there are only Alice and Bob, and a token names a role
-  and not a person. A real arbiter would have to tie each number to its two parties, or a stranger
-  could cancel their exchange as its "initiator".
-- **How large can a script be?** There's no limit, but the time grows as a text's size times the
-  number of messages, to about 6s for 400 KB and 16,000 messages. The report grows that way too, if
-  that text isn't the contract's own. Numbering the texts would avoid both, but change the report.
+- **Should Bob be able to walk away for good?** With `attempts`, he can't before the last exchange.
+  An offer never expires, and a released Bob takes one however late it comes. So he can't safely sell
+  to someone else on being released, while attempts remain.
 
 ## Rules that must always hold
+Rules 1 to 6 hold in every one of the script's exchanges.
 1. The arbiter never both cancels and completes one exchange, even if it crashes.
 2. If either side holds a binding contract, an honest side that can reach the arbiter gets it too.
 3. Promises over different text never combine, so an honest side is never bound to a text that it
@@ -29,24 +14,55 @@
 4. An honest side that can reach the arbiter is never left waiting, whatever the other side does.
 5. Nobody can use another's token without having been given it.
 6. The arbiter hears nothing of an exchange in which nobody gets stuck.
+7. An honest party is never bound twice. Whatever the other side does, at most one of the script's
+   exchanges yields a contract that anyone holds or the arbiter completes.
 
 ## Other rules that a user would notice
+- A cancellation voids no signatures. It only says that the arbiter will never complete that exchange.
+  A cheating initiator can cancel and still swap signatures, and that contract binds.
+- Choosing the outcome isn't a gain, and isn't prevented. An initiator that holds the responder's
+  promise can cancel or complete. A responder that holds the initiator's has the same choice, until a
+  cancel-request reaches the arbiter.
+- An exchange is named by its number and not by its text, so it gets one ruling, however many texts
+  are shown to the arbiter.
+- A cheater may call the arbiter without being stuck, and gets a ruling. Rule 6 is about what honest
+  parties do.
+- There are only two parties, and a token names a role and not a person. Nothing ties an exchange's
+  number to its parties, as a real arbiter would have to.
+- Scripts have no size limit. The time grows as a text's size times the number of messages, to about
+  6s for 400 KB and 16,000 messages. The report grows that way too, if that text isn't the contract's.
 - Texts are compared byte for byte, once their escapes have been read. A text with half of a surrogate
   pair, such as a lone `\ud83d`, is a mistake in the script.
 - The report quotes a text as a script would, with control characters and direction marks escaped.
   Letters that only look alike, and other invisible characters, are printed as they are.
+- `resends N` (0 to 100) and `attempts N` (1 to 100) may each come once, after any `reads` lines and
+  before the other statements. N is plain digits. A `reads` after a setting is reported at the `reads`.
+- A party that times out resends its latest message to the other and waits 10s, up to `resends` times
+  for each message. Only then does it turn to the arbiter.
+- Once Bob has signed, he answers up to `resends` repeats of Alice's signature with his own. If the
+  arbiter's completion bound him first, he never signs. Other repeats are ignored.
+- A restart doesn't refill the resends, and one that's stopped by `crashes before sending` is spent.
+- Exchanges 1 to `attempts` are the script's own. An honest Alice who takes the cancellation of any but
+  the last at once sends an offer: her promise from the next exchange, and then that cancellation.
+  She does so whatever went wrong, even if Bob has a different text.
+- An honest Bob takes an offer if it's on his text, it opens a later exchange than his, he isn't bound
+  and, if he's waiting, it cancels his own exchange. So a waiting Bob who has missed one offer takes
+  no later one until the arbiter has released him.
+- Any other pair of tokens "isn't expected now" by an honest party, whatever its text or exchange.
+- An honest party keeps its earlier evidence, but its state goes by its current exchange, and it ignores
+  a single token of any other. A new exchange has fresh resends and timers.
 - A party waits twice as long before each new request to the arbiter. A restart sets that back to 10s.
-- After a script's last line, each party asks the arbiter at most once more. If that gets no answer,
-  it's reported as still waiting.
-- Parties never resend a message to each other. Any loss between them is left to the arbiter.
+- After a script's last line, the parties go on using their resends and attempts, and each asks the
+  arbiter at most once more in each exchange. If that gets no answer, it's reported as still waiting.
+- The outcome has a line for each contract, lowest exchange first, and names any exchange but the first.
 - A responder that hasn't promised never times out, since it has nothing at stake.
 - When things are due at the same moment, messages arrive first, in the order they were sent. Then the
   initiator times out, and then the responder.
 - A change to a link doesn't affect the messages that are already on it.
 - A crash takes the place of a `crashes before sending` that hasn't happened yet.
 - The outcome only says "so far" while an honest party is waiting.
-- A cheater is handed every token of other exchanges, even ones that the arbiter never issued. So a
-  report can show both a cancellation and a completion from one of those.
+- A cheater is handed every token of the exchanges that aren't the script's, even ones that the arbiter
+  never issued. So a report can show both a cancellation and a completion from one of those.
 - The arbiter doesn't answer a request that it refuses.
 - An honest party keeps only the tokens that it was waiting for, so one that comes too early or too
   late isn't in its evidence.
