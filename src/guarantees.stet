@@ -195,7 +195,8 @@ fn ask(edit world: World, honest: Side, on_the_way: [Step]) -> Envelope? {
     world.stage(honest) is some(:bound | :canceled)
   }
 
-  request = try world.time_out(honest)
+  var request = try world.time_out(honest)
+  while request.to != :arbiter { request = try world.time_out(honest) }
   spec asked = world
   interfere(edit world, honest, on_the_way)
   proof later_still(old world, asked, world, honest)

@@ -5,23 +5,38 @@
 //   3. The initiator signs.
 //   4. The responder signs.
 //
-// A party that has waited too long turns to the arbiter.
+// A party that has waited too long resends its latest message, and when it has no resends left it
+// turns to the arbiter.
 import ./tokens { Deal, Envelope, Message, Side, Token, binds }
 
-// The evidence is all that a party saves, and its stage follows from that, so a crash loses
-// nothing. It has to save a token before it sends it.
+pub const max_resends = 100
+
+type Resends = Int where 0 <= it <= max_resends
+
+// How hard the parties try before they give up.
+pub data Settings {
+  resends: Resends = 0,  // for each message to the other party
+}
+
+// A party saves all of this, and its stage follows from the evidence, so a crash loses nothing. It
+// has to save a token, or spend a resend, before it sends the message.
 pub type Party {
   pub readonly side: Side,
   pub readonly deal: Deal,
+  pub readonly settings: Settings,
   pub readonly evidence: Set<Token> = Set(),
+  pub readonly resends_left: Resends = 0,  // for its latest message to the other party
 }
   // It only holds tokens of its own exchange, and over its own text.
   claim every token in @evidence { is_about(token, @deal) }
   claim is_in_order(@side, @deal, @evidence)
+  // It only asks to cancel once its resends are spent.
+  claim if @evidence.has(:cancel_request(@side, @deal.exchange)) { @resends_left == 0 }
   // It never loses a token, or changes its terms.
   claim every method {
     @side == old @side
       and @deal == old @deal
+      and @settings == old @settings
       and every token in old @evidence { @evidence.has(token) }
   }
 
@@ -62,7 +77,9 @@ pub table Stage | is_waiting: Bool {
 pub type Objection = other_exchange | other_text | unexpected
 pub type Reaction = kept(reply: Envelope?) | ignored(Objection)
 
-pub fn Party.new(side: Side, take deal: Deal) -> Party { Party { side, deal } }
+pub fn Party.new(side: Side, take deal: Deal, settings: Settings = Settings {}) -> Party {
+  Party { side, deal, settings }
+}
 
 pub fn Party.stage(self) -> Stage {
   if binds(@deal, token => @evidence.has(token)) { return :bound }
@@ -77,9 +94,9 @@ pub fn Party.start(edit self) -> Envelope? {
   claim if result is some(sent) { sent.to != :arbiter }
 
   if @side != :initiator or @stage() != :idle { return none }
-  promise = Token.promise(@side, @deal)
-  @evidence.add(promise)
-  @to_counterpart(promise)
+  @evidence.add(:promise(@side, @deal))
+  @resends_left = @settings.resends
+  @latest_message()
 }
 
 pub fn Party.receive(edit self, message: Message) -> Reaction {
@@ -95,12 +112,15 @@ pub fn Party.receive(edit self, message: Message) -> Reaction {
   @evidence.add(token)
   reply = answer else return :kept(none)
   @evidence.add(reply)
-  :kept(@to_counterpart(reply))
+  @resends_left = @settings.resends
+  :kept(@latest_message())
 }
 
-// Turns to the arbiter. Asking again does no harm, so this can be called until there's a ruling.
+// Resends, or else turns to the arbiter. Asking again does no harm, so this can be called until
+// there's a ruling.
 pub fn Party.time_out(edit self) -> Envelope? {
   match @stage() {
+    :offered | :committed if @resends_left > 0 => @resend()
     :offered | :canceling => {
       request = Token.cancel_request(@side, @deal.exchange)
       @evidence.add(request)
@@ -133,7 +153,15 @@ fn Party.reply_to(self, token: Token) -> Token? {
   }
 }
 
-fn Party.to_counterpart(self, token: Token) -> Envelope {
+fn Party.resend(edit self) -> Envelope {
+  @resends_left -= 1
+  @latest_message()
+}
+
+// What a party that has promised has to say to the other: its signature if it has signed.
+fn Party.latest_message(self) -> Envelope {
+  signature = Token.signature(@side, @deal)
+  token = if @evidence.has(signature) { signature } else { :promise(@side, @deal) }
   Envelope { from: :party(@side), to: :party(@side.other()), message: :single(token) }
 }
 

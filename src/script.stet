@@ -2,10 +2,17 @@
 import json
 import scan
 import ./names
+import ./party { Settings, max_resends }
 import ./simulation { Action, Fault, Link }
 import ./tokens { Deal, Message, Node, Side, Token }
 
-pub data Script { contract: Deal, own_copies: Map<Side, Text> = Map(), steps: List<Step> = [] }
+pub data Script {
+  contract: Deal,
+  own_copies: Map<Side, Text> = Map(),
+  settings: Settings = Settings {},
+  settings_given: Set<Text> = Set(),
+  steps: List<Step> = [],
+}
 
 pub data Step { line: Int, action: Action }
 pub data ScriptError { line: Int, message: Text }
@@ -40,16 +47,28 @@ fn begin(words: [Str]) -> Script {
 fn Script.add(edit self, line: Int, words: [Str]) {
   match words {
     ["contract", ..] => fail BadLine { message: "a script has only one contract" }
-    [party, "reads", text] => {
-      side = parse_side(party)
-      if @own_copies.has(side) or not @steps.is_empty() {
+    [name, "reads", text] => {
+      side = parse_side(name)
+      if @own_copies.has(side) or not @settings_given.is_empty() or not @steps.is_empty() {
         fail BadLine { message: "a party reads its text once, just after the contract's line" }
       }
 
       @own_copies[side] = parse_text(text)
     }
+    ["resends", count] => {
+      @note_setting("resends")
+      @settings.resends = parse_count(count, 0, max_resends)
+    }
     else => @steps.push(Step { line, action: parse_action(words, @contract) })
   }
+}
+
+fn Script.note_setting(edit self, name: Str) {
+  if @settings_given.has(name) or not @steps.is_empty() {
+    fail BadLine { message: "{name} is set once, after any reads and before the other statements" }
+  }
+
+  @settings_given.add(name)
 }
 
 fn parse_action(words: [Str], contract: Deal) -> Action {
@@ -59,10 +78,10 @@ fn parse_action(words: [Str], contract: Deal) -> Action {
     [node, "crashes"] => :crash(parse_node(node))
     [node, "crashes", "before", "sending"] => :crash_before_sending(parse_node(node))
     [node, "restarts"] => :restart(parse_node(node))
-    [party, "cheats"] => :cheat(parse_side(party))
-    [party, "sends", .., "to", to] => :send_by_hand(
-      parse_side(party),
-      parse_link(party, to).to,
+    [name, "cheats"] => :cheat(parse_side(name))
+    [name, "sends", .., "to", to] => :send_by_hand(
+      parse_side(name),
+      parse_link(name, to).to,
       parse_message(words[2..words.size - 2], contract),
     )
     else => fail unexpected("a statement, such as: wait 5s", words.join(" "))
@@ -132,6 +151,11 @@ fn parse_seconds(word: Str) -> u32 {
   }
 
   fail unexpected("a time from 0s to {u32.max_value()}s", word)
+}
+
+fn parse_count(word: Str, low: Int, high: Int) -> Int {
+  if word.to_u64() is some(number) and low <= number <= high { return Int(number) }
+  fail unexpected("a number from {low} to {high}", word)
 }
 
 fn parse_text(word: Str) -> Text {

@@ -114,3 +114,22 @@ test "a token that can't exist is a mistake" {
   expect mistake("bob sends bob's promise to bob") == "bob has no link to itself"
   expect mistake("arbiter cheats") == "expected alice or bob, but found arbiter"
 }
+
+test "resends are from 0 to 100, and there are none unless they're set" {
+  expect parse(`contract "a deal"`).settings.resends == 0
+  count = each(0, 1, 100)
+  expect parse("contract \"a\"\nbob reads \"b\"\nresends {count}\nwait 1s").settings.resends
+    == count
+  bad = each("-1", "+1", "101", "1s", "18446744073709551615", "18446744073709551616")
+  expect mistake("resends {bad}") == "expected a number from 0 to 100, but found {bad}"
+}
+
+test "a setting comes once, after any reads and before the other statements" {
+  setting = each("resends 0", "resends 2")
+  expect mistake(setting) == "none"
+  expect mistake("{setting}\n{setting}") == "at line 3"
+  expect mistake("wait 0s\n{setting}") == "at line 3"
+  expect mistake("{setting}\nbob reads \"x\"") == "at line 3"
+  expect mistake("{setting} 1") == "expected a statement, such as: wait 5s, but found {setting} 1"
+  expect parse("{setting}\ncontract \"a deal\"") fails ScriptError { line: 1, .. }
+}

@@ -236,12 +236,17 @@ fn Simulation.wake(edit self, side: Side, may_retry: Bool) {
     return
   }
 
-  // Doubling the wait keeps a long outage from flooding the arbiter, or the trace.
-  patience = timer.patience * 2
-  if may_retry { @timers[side] = Timer { due: @now + patience, patience } }
   @record(:timed_out(side))
-  request = @world.time_out(side)
-  @send(request)
+  outgoing = @world.time_out(side)
+  if outgoing?.to != :arbiter {
+    @reset_timer(side)
+  } else if may_retry {
+    // Doubling the wait keeps a long outage from flooding the arbiter, or the trace.
+    patience = timer.patience * 2
+    @timers[side] = Timer { due: @now + patience, patience }
+  }
+
+  @send(outgoing)
 }
 
 fn Simulation.reset_timer(edit self, side: Side) {

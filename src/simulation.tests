@@ -1,4 +1,4 @@
-import ./party { Stage }
+import ./party { Settings, Stage }
 import ./samples { bicycle }
 
 const alice = Node.party(:initiator)
@@ -6,8 +6,9 @@ const bob = Node.party(:responder)
 
 fn link(from: Node, to: Node, fault: Fault) -> Action { :link(Link { from, to }, fault) }
 
-fn run(actions: [Action]) -> Simulation {
-  var simulation = Simulation.new(World.new(1, bicycle().text.value, bicycle().text.value))
+fn run(actions: [Action], settings: Settings = Settings {}) -> Simulation {
+  var simulation =
+    Simulation.new(World.new(1, bicycle().text.value, bicycle().text.value, settings))
   for action in actions { simulation.apply(action) }
   simulation.finish()
   simulation
@@ -133,4 +134,20 @@ test "a party that's already waiting when the simulation begins has a timer" {
   var simulation = Simulation.new(world)
   simulation.finish()
   expect simulation.stages() == (:canceled, :canceled)
+}
+
+test "a party resends every 10s, and only then asks the arbiter ever less often" {
+  simulation =
+    run([link(alice, bob, :cut), link(alice, :arbiter, :cut), :wait(100)], Settings { resends: 2 })
+  expect simulation.timeouts(:initiator) == [10, 20, 30, 50, 90, 170]
+}
+
+test "each message has its own resends, which go on after the script's end" {
+  simulation = run(
+    [link(alice, bob, :cut), :wait(5), link(alice, bob, :mend), :wait(6), link(alice, bob, :cut)],
+    Settings { resends: 1 },
+  )
+  expect simulation.timeouts(:initiator) == [10, 22, 32]
+  expect simulation.timeouts(:responder) == [21, 31]
+  expect simulation.stages() == (:bound, :bound)
 }

@@ -2,7 +2,7 @@
 // may time out at any moment, and a message may be delivered at any later step, any number of times
 // or never. That covers every delay, loss and crash, since a node saves before it sends.
 import ./arbiter { Arbiter, Refusal, is_request }
-import ./party { Objection, Party, Stage }
+import ./party { Objection, Party, Settings, Stage }
 import ./terms
 import ./tokens { Deal, Envelope, Message, Node, Side, Token, binds }
 
@@ -118,15 +118,20 @@ pub data Delivery { effect: Effect, reply: Envelope? = none }
 pub data Forgery { token: Token }
 
 // Each party has its own copy of the text, and they may differ.
-pub fn World.new(exchange: Int, initiator_text: Str, responder_text: Str) -> World {
+pub fn World.new(
+  exchange: Int,
+  initiator_text: Str,
+  responder_text: Str,
+  settings: Settings = Settings {},
+) -> World {
   claim result.initiator is :honest(party) and party.deal.text.value == initiator_text
   claim result.responder is :honest(party) and party.deal.text.value == responder_text
   claim result.given.is_empty() and result.sent.is_empty()
 
   World {
     exchange,
-    initiator: :honest(Party.new(:initiator, Deal.new(exchange, initiator_text))),
-    responder: :honest(Party.new(:responder, Deal.new(exchange, responder_text))),
+    initiator: :honest(Party.new(:initiator, Deal.new(exchange, initiator_text), settings)),
+    responder: :honest(Party.new(:responder, Deal.new(exchange, responder_text), settings)),
     arbiter: Arbiter.new(),
   }
 }
@@ -172,17 +177,22 @@ pub fn World.start(edit self) -> Envelope? {
 }
 
 pub fn World.time_out(edit self, side: Side) -> Envelope? {
-  // A party that's waiting always has a request that the arbiter will answer.
-  claim if (old self).stage(side) is some(stage) and stage.is_waiting {
+  // A party that's waiting spends a resend, or else has a request that the arbiter will answer.
+  claim if (old self).player(side) is :honest(before) and before.stage().is_waiting {
     result is some(sent)
       and @sent.has(sent)
       and sent.from == :party(side)
-      and sent.to == :arbiter
-      and is_request(sent.message, @exchange)
+      and if before.resends_left > 0 {
+        sent.to == :party(side.other())
+          and @player(side) is :honest(party)
+          and party.resends_left == before.resends_left - 1
+      } else {
+        sent.to == :arbiter and is_request(sent.message, @exchange)
+      }
   }
 
-  request = if edit @seat(side) is :honest(party) { party.time_out() } else { none }
-  post(edit @sent, request)
+  outgoing = if edit @seat(side) is :honest(party) { party.time_out() } else { none }
+  post(edit @sent, outgoing)
 }
 
 pub fn World.deliver(edit self, envelope: Envelope) -> Delivery {
