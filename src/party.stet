@@ -106,6 +106,7 @@ pub fn Party.receive(edit self, message: Message) -> Reaction {
   :single(token) = message else return :ignored(:unexpected)
   if token.exchange() != @deal.exchange { return :ignored(:other_exchange) }
   if token.deal() is some(deal) and deal != @deal { return :ignored(:other_text) }
+  if @is_reminder(token) and @resends_left > 0 { return :kept(@resend()) }
   if not @awaits(token) { return :ignored(:unexpected) }
 
   answer = @reply_to(token)
@@ -142,6 +143,14 @@ fn Party.awaits(self, token: Token) -> Bool {
     :cancellation(_) | :completion(_) => stage.is_waiting
     :cancel_request(_, _) => false
   }
+}
+
+// A responder that has signed never times out. A repeat of the initiator's signature is its only
+// sign that its own may have been lost.
+fn Party.is_reminder(self, token: Token) -> Bool {
+  @side == :responder
+    and token is :signature(:initiator, _)
+    and @evidence.has(:signature(:responder, @deal))
 }
 
 fn Party.reply_to(self, token: Token) -> Token? {

@@ -6,14 +6,19 @@ fn Party.reply(edit self, token: Token) -> Message? {
   reply?.message
 }
 
-fn offered() -> Party {
-  var initiator = Party.new(:initiator, bicycle())
+fn offered(settings: Settings = Settings {}) -> Party {
+  var initiator = Party.new(:initiator, bicycle(), settings)
   _ = initiator.start()
   initiator
 }
 
-fn committed(side: Side) -> Party {
-  var party = if side == :initiator { offered() } else { Party.new(:responder, bicycle()) }
+fn committed(side: Side, settings: Settings = Settings {}) -> Party {
+  var party = if side == :initiator {
+    offered(settings)
+  } else {
+    Party.new(:responder, bicycle(), settings)
+  }
+
   _ = party.reply(:promise(side.other(), bicycle()))
   party
 }
@@ -97,4 +102,33 @@ test "a party's own token, sent back to it, is ignored" {
   token =
     each(Token.promise(side, bicycle()), :signature(side, bicycle()), :cancel_request(side, 1))
   expect party.receive(:single(token)) == :ignored(:unexpected)
+}
+
+test "a responder that has signed answers repeats, however often it resent its promise" {
+  var responder = committed(:responder, Settings { resends: 2 })
+  for _ in 0..each(0..=3) { _ = responder.time_out() }
+  signature = Token.signature(:initiator, bicycle())
+  for _ in 0..3 {
+    expect responder.reply(signature) == :single(:signature(:responder, bicycle()))
+  }
+
+  expect responder.receive(:single(signature)) == :ignored(:unexpected)
+  expect responder.time_out() is none
+}
+
+test "other repeats are ignored, and spend no resend" {
+  side = each(Side.all)
+  var party = committed(side, Settings { resends: 2 })
+  expect party.receive(:single(:promise(side.other(), bicycle()))) == :ignored(:unexpected)
+  _ = party.reply(:signature(side.other(), bicycle()))
+  expect party.receive(:single(:promise(side.other(), bicycle()))) == :ignored(:unexpected)
+  expect party.receive(:single(:signature(:responder, bicycle()))) == :ignored(:unexpected)
+  expect party.receive(:single(:signature(:initiator, bargain()))) == :ignored(:other_text)
+  expect party.resends_left == 2
+}
+
+test "a responder that has a ruling doesn't sign, even with resends left" {
+  var responder = committed(:responder, Settings { resends: 2 })
+  _ = responder.reply(each(Token.completion(bicycle()), :cancellation(1)))
+  expect responder.receive(:single(:signature(:initiator, bicycle()))) == :ignored(:unexpected)
 }
