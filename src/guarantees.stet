@@ -1,11 +1,15 @@
 // What the protocol promises its users. Each claim is about any World at all, so it holds after
 // every sequence of delays, losses, crashes and lies. Nothing here is called by the command.
-import ./terms { can_show, carries, has_contract, is_entitled, is_honest, is_waiting, player }
+import ./party { Settings }
+import ./terms {
+  can_show, carries, has_contract, has_promised, is_entitled, is_honest, is_own, is_settled,
+  is_waiting, player,
+}
 import ./tokens { Deal, Envelope, Message, Node, Side, Token }
 import ./world { World }
 
 pub proof fn never_canceled_and_completed(world: World, one: Side, other: Side, deal: Deal) {
-  require deal.exchange == world.exchange
+  require is_own(world, deal.exchange)
 
   claim not (can_show(world, one, :cancellation(deal.exchange))
     and can_show(world, other, :completion(deal)))
@@ -13,7 +17,7 @@ pub proof fn never_canceled_and_completed(world: World, one: Side, other: Side, 
 
 // Nor are both ever sent, even in messages that are lost.
 pub proof fn never_sends_both_rulings(world: World, one: Envelope, other: Envelope, deal: Deal) {
-  require deal.exchange == world.exchange and world.sent.has(one) and world.sent.has(other)
+  require is_own(world, deal.exchange) and world.sent.has(one) and world.sent.has(other)
 
   claim not (carries(one.message, :cancellation(deal.exchange))
     and carries(other.message, :completion(deal)))
@@ -28,10 +32,10 @@ pub proof fn bound_only_as_promised(world: World, honest: Side, holder: Side, de
   }
 }
 
-// An honest party that has been told the deal is off can sell to someone else. It keeps the
-// cancellation, so this holds from then on.
+// An exchange never yields a contract once an honest party has been told that it's off. It keeps
+// the cancellation, so this holds from then on.
 pub proof fn safe_to_walk_away(world: World, honest: Side, holder: Side, deal: Deal) {
-  require is_honest(world, honest) and can_show(world, honest, :cancellation(world.exchange))
+  require is_honest(world, honest) and can_show(world, honest, :cancellation(deal.exchange))
 
   claim not has_contract(world, holder, deal)
 }
@@ -63,7 +67,7 @@ pub proof fn never_left_behind(world: World, honest: Side, holder: Side, deal: D
   claim is_waiting(world, honest) or has_contract(world, honest, deal)
 
   bound_only_as_promised(world, honest, holder, deal)
-  if can_show(world, honest, :cancellation(world.exchange)) {
+  if can_show(world, honest, :cancellation(deal.exchange)) {
     safe_to_walk_away(world, honest, holder, deal)
   }
 }
@@ -123,30 +127,37 @@ pub fn is_fair(
   claim has_contract(world, honest, deal)
 
   proof bound_only_as_promised(world, honest, holder, deal)
-  reach_arbiter(edit world, honest, on_the_way, on_the_way_back)
+  reach_arbiter(edit world, honest, deal, on_the_way, on_the_way_back)
   proof contracts_last(old world, world, holder, deal)
-  proof never_left_behind(world, honest, holder, deal)
+  prove if can_show(world, honest, :cancellation(deal.exchange)) {
+    not has_contract(world, holder, deal)
+  } by {
+    safe_to_walk_away(world, honest, holder, deal)
+  }
 }
 
 // An honest party that has promised, and reaches the arbiter, gets a contract or a cancellation.
-pub fn is_timely(edit world: World, honest: Side, on_the_way: [Step], on_the_way_back: [Step]) {
-  proved require player(world, honest) is :honest(party)
-    and party.evidence.has(:promise(honest, party.deal))
+pub fn is_timely(
+  edit world: World,
+  honest: Side,
+  deal: Deal,
+  on_the_way: [Step],
+  on_the_way_back: [Step],
+) {
+  proved require has_promised(world, honest, deal)
 
-  claim player(world, honest) is :honest(party)
-    and (has_contract(world, honest, party.deal)
-      or party.evidence.has(:cancellation(world.exchange)))
+  claim is_honest(world, honest) and is_settled(world, honest, deal)
 
-  reach_arbiter(edit world, honest, on_the_way, on_the_way_back)
+  reach_arbiter(edit world, honest, deal, on_the_way, on_the_way_back)
 }
 
 // If they agree on the text and four messages arrive in time, both hold the contract. So the claims
 // above aren't met by never signing anything.
-pub fn works_without_arbiter(exchange: Int, text: Text) -> Bool {
+pub fn works_without_arbiter(text: Text, settings: Settings) -> Bool {
   claim result
 
-  var world = World.new(exchange, text, text)
-  spec deal = Deal.new(exchange, text)
+  var world = World.new(text, text, settings)
+  deal = Deal.new(1, text)
   first = world.start() else return false
   prove first.to == :party(:responder) and first.message == :single(:promise(:initiator, deal))
   prove world.stage(:initiator) == :offered and world.stage(:responder) == :idle
@@ -161,39 +172,42 @@ pub fn works_without_arbiter(exchange: Int, text: Text) -> Bool {
   prove world.stage(:initiator) == :committed and world.stage(:responder) == :bound
   world.deliver(fourth).reply is none
     and [first, second, third, fourth].all(envelope => envelope.to != :arbiter)
-    and world.has_contract(:initiator, text)
-    and world.has_contract(:responder, text)
+    and world.has_contract(:initiator, deal)
+    and world.has_contract(:responder, deal)
 }
 
 // What it means to reach the arbiter: one request gets there, and its answer gets back. Anything at
 // all may happen while each is on its way.
-fn reach_arbiter(edit world: World, honest: Side, on_the_way: [Step], on_the_way_back: [Step]) {
-  proved require world.stage(honest) is some(stage) and stage != :idle
+fn reach_arbiter(
+  edit world: World,
+  honest: Side,
+  deal: Deal,
+  on_the_way: [Step],
+  on_the_way_back: [Step],
+) {
+  proved require has_promised(world, honest, deal)
 
   claim is_later(world, old world, honest)
-  claim world.stage(honest) is some(:bound | :canceled)
+  claim is_settled(world, honest, deal)
 
-  answer = ask(edit world, honest, on_the_way) else return
+  answer = ask(edit world, honest, deal, on_the_way) else return
   interfere(edit world, honest, on_the_way_back)
-  proof stages_only_advance(old world, world, honest)
   spec arriving = world
   _ = world.deliver(answer)
   proof later_still(old world, arriving, world, honest)
 }
 
 // Returns the arbiter's answer, or none if the party had nothing left to ask.
-fn ask(edit world: World, honest: Side, on_the_way: [Step]) -> Envelope? {
-  proved require world.stage(honest) is some(stage) and stage != :idle
+fn ask(edit world: World, honest: Side, deal: Deal, on_the_way: [Step]) -> Envelope? {
+  proved require has_promised(world, honest, deal)
 
   claim is_later(world, old world, honest)
-  claim if result is some(answer) {
-    world.sent.has(answer)
+  claim if result is some(answer) { world.sent.has(answer) }
+  claim is_settled(world, honest, deal)
+    or (result is some(answer)
       and answer.to == :party(honest)
       and answer.message is :single(ruling)
-      and world.arbiter.rulings.get(world.exchange) == ruling
-  } else {
-    world.stage(honest) is some(:bound | :canceled)
-  }
+      and world.arbiter.rulings.get(deal.exchange) == ruling)
 
   var request = try world.time_out(honest)
   while request.to != :arbiter { request = try world.time_out(honest) }
@@ -241,11 +255,4 @@ proof fn later_still(first: World, second: World, third: World, honest: Side) {
   require is_later(second, first, honest) and is_later(third, second, honest)
 
   claim is_later(third, first, honest)
-}
-
-proof fn stages_only_advance(earlier: World, world: World, honest: Side) {
-  require is_later(world, earlier, honest)
-  require earlier.stage(honest) is some(stage) and stage != :idle
-
-  claim world.stage(honest) is some(now) and now != :idle
 }

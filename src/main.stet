@@ -54,12 +54,7 @@ fn simulate_script(parsed: Script) -> Simulation {
     }
   }
 
-  world = World.new(
-    names.this_exchange,
-    parsed.text_for(:initiator),
-    parsed.text_for(:responder),
-    parsed.settings,
-  )
+  world = World.new(parsed.text_for(:initiator), parsed.text_for(:responder), parsed.settings)
   var simulation = Simulation.new(world)
   for step in parsed.steps {
     invariant simulation.has_timers()  // `finish` relies on this to leave nobody waiting.

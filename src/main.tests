@@ -41,6 +41,8 @@ test "a mistake has its exit code, and prints no report" with scenarios {
       == failure(1, "line 3: bob is already cheating")
     expect run_command("", input: "contract \"a\"\nbob sends bob's promise to alice")
       == failure(1, "line 2: bob follows the rules until: bob cheats")
+    expect run_command("", input: "contract \"A bicycle for $80\"\nresends 100\nattempts 0\n")
+      == failure(1, "line 3: expected a number from 1 to 100, but found 0")
     expect run_command("--dance").exit_code == 2
     scenarios.write_file("binary", [u8(0xff)])
     expect run_command("binary") == failure(1, "the script isn't UTF-8")
@@ -274,4 +276,29 @@ test "bob answers a repeat of alice's signature while he has resends left" {
     Both hold a binding contract on "A bicycle for $80".
 
     """
+}
+
+test "two cheaters' contracts get a line each, lowest exchange first" {
+  played = report_of("""
+    contract "a"
+    attempts 3
+    alice cheats
+    bob cheats
+    bob sends bob's promise on "c" from exchange 4 to alice
+    bob sends bob's signature from exchange 4 to alice
+    bob sends bob's signature from exchange 3 to alice
+    bob sends bob's signature on "b" to alice
+    bob sends bob's signature on "c" to alice
+    alice sends alice's signature from exchange 3 to bob
+    alice sends alice's signature from exchange 2 to bob
+    """)
+  expect played.ends_with("""
+    arbiter has issued nothing.
+
+    Only alice holds a binding contract on "c". bob cheated, and isn't owed a copy.
+    Only alice holds a binding contract on "b". bob cheated, and isn't owed a copy.
+    Only bob holds a binding contract on "a" from exchange 2. alice cheated, and isn't owed a copy.
+    Both hold a binding contract on "a" from exchange 3.
+
+    """)
 }

@@ -2,9 +2,6 @@
 import json
 import ./tokens { Node, Side }
 
-// The number of the exchange that a script plays out.
-pub const this_exchange = 1
-
 pub table of_side(side: Side) -> Str {
   :initiator => "alice"
   :responder => "bob"

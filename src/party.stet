@@ -7,16 +7,22 @@
 //
 // A party that has waited too long resends its latest message, and when it has no resends left it
 // turns to the arbiter.
-import ./tokens { Deal, Envelope, Message, Side, Token, binds }
+import ./tokens { Deal, Envelope, Message, Side, Token, binds, first_exchange }
 
 pub const max_resends = 100
+pub const max_attempts = 100
 
 type Resends = Int where 0 <= it <= max_resends
+type Attempts = Int where 1 <= it <= max_attempts
 
 // How hard the parties try before they give up.
 pub data Settings {
-  resends: Resends = 0,  // for each message to the other party
+  resends: Resends = 0,    // for each message to the other party
+  attempts: Attempts = 1,  // Each has its own exchange.
 }
+
+// Whether this is one of the exchanges that the parties may use.
+pub fn Settings.covers(self, exchange: Int) -> Bool { first_exchange <= exchange <= @attempts }
 
 // A party saves all of this, and its stage follows from the evidence, so a crash loses nothing. It
 // has to save a token, or spend a resend, before it sends the message.
@@ -27,6 +33,7 @@ pub type Party {
   pub readonly evidence: Set<Token> = Set(),
   pub readonly resends_left: Resends = 0,  // for its latest message to the other party
 }
+  claim @settings.covers(@deal.exchange)
   // It only holds tokens of its own exchange, and over its own text.
   claim every token in @evidence { is_about(token, @deal) }
   claim is_in_order(@side, @deal, @evidence)
@@ -77,8 +84,8 @@ pub table Stage | is_waiting: Bool {
 pub type Objection = other_exchange | other_text | unexpected
 pub type Reaction = kept(reply: Envelope?) | ignored(Objection)
 
-pub fn Party.new(side: Side, take deal: Deal, settings: Settings = Settings {}) -> Party {
-  Party { side, deal, settings }
+pub fn Party.new(side: Side, text: Str, settings: Settings = Settings {}) -> Party {
+  Party { side, deal: Deal.new(first_exchange, text), settings }
 }
 
 pub fn Party.stage(self) -> Stage {

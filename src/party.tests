@@ -7,7 +7,7 @@ fn Party.reply(edit self, token: Token) -> Message? {
 }
 
 fn offered(settings: Settings = Settings {}) -> Party {
-  var initiator = Party.new(:initiator, bicycle(), settings)
+  var initiator = Party.new(:initiator, bicycle().text.value, settings)
   _ = initiator.start()
   initiator
 }
@@ -16,7 +16,7 @@ fn committed(side: Side, settings: Settings = Settings {}) -> Party {
   var party = if side == :initiator {
     offered(settings)
   } else {
-    Party.new(:responder, bicycle(), settings)
+    Party.new(:responder, bicycle().text.value, settings)
   }
 
   _ = party.reply(:promise(side.other(), bicycle()))
@@ -24,7 +24,8 @@ fn committed(side: Side, settings: Settings = Settings {}) -> Party {
 }
 
 test "the parties swap promises, and then signatures" {
-  var initiator = Party.new(:initiator, bicycle()), responder = Party.new(:responder, bicycle())
+  var initiator = Party.new(:initiator, bicycle().text.value)
+  var responder = Party.new(:responder, bicycle().text.value)
   expect responder.start() is none
   expect initiator.start()?.message == :single(:promise(:initiator, bicycle()))
   expect initiator.start() is none
@@ -81,7 +82,7 @@ test "a responder that has seen a cancellation never signs" {
 }
 
 test "a responder that hasn't promised has nothing to ask, and takes no signature" {
-  var responder = Party.new(:responder, bicycle())
+  var responder = Party.new(:responder, bicycle().text.value)
   expect responder.time_out() is none
   expect responder.receive(:single(:signature(:initiator, bicycle()))) == :ignored(:unexpected)
 }

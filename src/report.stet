@@ -1,9 +1,9 @@
 // Puts a finished simulation into words: what happened, who holds what, and the outcome.
 import ./arbiter { Refusal }
-import ./names { of_node, of_side, quoted, this_exchange }
+import ./names { of_node, of_side, quoted }
 import ./party { Objection, Stage }
 import ./simulation { Event, Fault, Simulation }
-import ./tokens { Message, Side, Token }
+import ./tokens { Deal, Message, Side, Token, first_exchange }
 import ./world { Effect, World }
 
 // Passes the report to `add` a line at a time, since a trace that keeps quoting a long text can be
@@ -89,8 +89,11 @@ fn describe_token(token: Token, contract: Str) -> Text {
     words += " on {quoted(deal.text.value)}"
   }
 
-  if token.exchange() != this_exchange { words += " from exchange {token.exchange()}" }
-  words
+  words + origin(token.exchange())
+}
+
+fn origin(exchange: Int) -> Text {
+  if exchange == first_exchange { "" } else { " from exchange {exchange}" }
 }
 
 fn holdings(world: World, side: Side, contract: Str) -> List<Text> {
@@ -125,25 +128,34 @@ fn listing(heading: Str, items: [Text]) -> List<Text> {
   ["{heading}:"] + items.map(item => "  {item}")
 }
 
-// There's a line for each text that binds. It takes two cheaters to make more than one.
+// There's a line for each contract, lowest exchange first. It takes two cheaters to make more than
+// one. Within an exchange, the texts come in the order that the evidence first names them.
 fn outcome(world: World) -> List<Text> {
-  var texts = Set<Text>()
+  var exchanges_by_text = Map<Frozen<Text>, Set<Int>>()
   for side in Side.all {
     for token in world.player(side).evidence() {
-      if token.deal() is some(deal) { texts.add(deal.text.value) }
+      deal = token.deal() else continue
+      exchanges_by_text.get_or_insert(deal.text, Set()).add(deal.exchange)
     }
   }
 
-  lines = texts.filter_map(text => outcome_for(world, text))
+  var deals = List<Deal>()
+  for text, exchanges in exchanges_by_text {
+    for exchange in exchanges { deals.push(Deal { exchange, text }) }
+  }
+
+  deals.sort_by(deal => deal.exchange)
+  lines = deals.filter_map(deal => outcome_for(world, deal))
   if not lines.is_empty() { return lines }
   is_open = Side.all.any(side => world.stage(side)?.is_waiting == true)
   ["Neither holds a binding contract{if is_open { " so far" } else { "" }}."]
 }
 
-fn outcome_for(world: World, text: Str) -> Text? {
-  holders = Side.all.filter(side => world.has_contract(side, text))
+fn outcome_for(world: World, deal: Deal) -> Text? {
+  holders = Side.all.filter(side => world.has_contract(side, deal))
   holder = try holders.first()
-  if holders.size == 2 { return "Both hold a binding contract on {quoted(text)}." }
+  contract = "a binding contract on {quoted(deal.text.value)}{origin(deal.exchange)}"
+  if holders.size == 2 { return "Both hold {contract}." }
   other = holder.other()
   prospect = if world.is_honest(other) {
     "will get it on reaching the arbiter"
@@ -151,5 +163,5 @@ fn outcome_for(world: World, text: Str) -> Text? {
     "cheated, and isn't owed a copy"
   }
 
-  "Only {of_side(holder)} holds a binding contract on {quoted(text)}. {of_side(other)} {prospect}."
+  "Only {of_side(holder)} holds {contract}. {of_side(other)} {prospect}."
 }

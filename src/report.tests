@@ -3,7 +3,7 @@ import ./samples { whole_report }
 import ./simulation { Action, Link }
 
 fn report(actions: [Action], responder_text: Str = "a deal") -> Text {
-  var simulation = Simulation.new(World.new(this_exchange, "a deal", responder_text))
+  var simulation = Simulation.new(World.new("a deal", responder_text))
   for action in actions { simulation.apply(action) }
   simulation.finish()
   whole_report(simulation, "a deal")
@@ -102,7 +102,7 @@ test "every character is shown safely, and can be read back" {
 test "every text in a report can be read back" (middle: Text) {
   heading = "1{middle}"
   signed = "2{middle}"
-  var simulation = Simulation.new(World.new(this_exchange, signed, signed))
+  var simulation = Simulation.new(World.new(signed, signed))
   simulation.finish()
   texts = whole_report(simulation, heading).lines().filter_map(line => {
     read_back(line[try line.find('"')..=try line.find_last('"')])

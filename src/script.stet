@@ -2,9 +2,9 @@
 import json
 import scan
 import ./names
-import ./party { Settings, max_resends }
+import ./party { Settings, max_attempts, max_resends }
 import ./simulation { Action, Fault, Link }
-import ./tokens { Deal, Message, Node, Side, Token }
+import ./tokens { Deal, Message, Node, Side, Token, first_exchange }
 
 pub data Script {
   contract: Deal,
@@ -41,7 +41,7 @@ pub fn parse(source: Str) -> Script {
 
 fn begin(words: [Str]) -> Script {
   ["contract", text] = words else fail BadLine { message: needs_contract }
-  Script { contract: Deal.new(names.this_exchange, parse_text(text)) }
+  Script { contract: Deal.new(first_exchange, parse_text(text)) }
 }
 
 fn Script.add(edit self, line: Int, words: [Str]) {
@@ -58,6 +58,10 @@ fn Script.add(edit self, line: Int, words: [Str]) {
     ["resends", count] => {
       @note_setting("resends")
       @settings.resends = parse_count(count, 0, max_resends)
+    }
+    ["attempts", count] => {
+      @note_setting("attempts")
+      @settings.attempts = parse_count(count, 1, max_attempts)
     }
     else => @steps.push(Step { line, action: parse_action(words, @contract) })
   }

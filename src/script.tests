@@ -124,8 +124,17 @@ test "resends are from 0 to 100, and there are none unless they're set" {
   expect mistake("resends {bad}") == "expected a number from 0 to 100, but found {bad}"
 }
 
+test "attempts are from 1 to 100, and there's one unless they're set" {
+  expect parse(`contract "a deal"`).settings.attempts == 1
+  count = each(1, 2, 100)
+  lines = each("attempts {count}\nresends 7", "resends 7\nattempts {count}")
+  expect parse("contract \"a\"\n{lines}").settings == Settings { resends: 7, attempts: count }
+  bad = each("0", "101")
+  expect mistake("attempts {bad}") == "expected a number from 1 to 100, but found {bad}"
+}
+
 test "a setting comes once, after any reads and before the other statements" {
-  setting = each("resends 0", "resends 2")
+  setting = each("resends 0", "resends 2", "attempts 1", "attempts 2")
   expect mistake(setting) == "none"
   expect mistake("{setting}\n{setting}") == "at line 3"
   expect mistake("wait 0s\n{setting}") == "at line 3"

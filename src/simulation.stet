@@ -101,15 +101,17 @@ spec fn Simulation.is_served(self, side: Side) -> Bool {
   }
 }
 
+// Whether this is an honest party's request about its current exchange, or the ruling on that.
 spec fn is_help(world: World, envelope: Envelope, side: Side) -> Bool {
-  if envelope.to == :arbiter {
-    envelope.from == :party(side) and is_request(envelope.message, world.exchange)
-  } else {
-    envelope.from == :arbiter
-      and envelope.to == :party(side)
-      and envelope.message is :single(ruling)
-      and world.arbiter.rulings.get(world.exchange) == ruling
-  }
+  terms.player(world, side) is :honest(party)
+    and if envelope.to == :arbiter {
+      envelope.from == :party(side) and is_request(envelope.message, party.deal.exchange)
+    } else {
+      envelope.from == :arbiter
+        and envelope.to == :party(side)
+        and envelope.message is :single(ruling)
+        and world.arbiter.rulings.get(party.deal.exchange) == ruling
+    }
 }
 
 // The initiator starts when the clock first runs, so that faults can be set up before then.

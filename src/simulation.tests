@@ -7,8 +7,7 @@ const bob = Node.party(:responder)
 fn link(from: Node, to: Node, fault: Fault) -> Action { :link(Link { from, to }, fault) }
 
 fn run(actions: [Action], settings: Settings = Settings {}) -> Simulation {
-  var simulation =
-    Simulation.new(World.new(1, bicycle().text.value, bicycle().text.value, settings))
+  var simulation = Simulation.new(World.new(bicycle().text.value, bicycle().text.value, settings))
   for action in actions { simulation.apply(action) }
   simulation.finish()
   simulation
@@ -128,7 +127,7 @@ test "a cheater does nothing by itself" {
 }
 
 test "a party that's already waiting when the simulation begins has a timer" {
-  var world = World.new(1, bicycle().text.value, bicycle().text.value)
+  var world = World.new(bicycle().text.value, bicycle().text.value)
   promise = world.start() else panic("the initiator opens")
   _ = world.deliver(promise)
   var simulation = Simulation.new(world)

@@ -80,7 +80,7 @@ fn conclude(take simulation: Simulation, ending: Ending) -> Story {
 fn stories(seed: u64, cheaters: [Side]) -> List<Story> {
   var rng = random.new(seed)
   responder_text = if rng.below(8) == 0 { bargain().text.value } else { bicycle().text.value }
-  var simulation = Simulation.new(World.new(1, bicycle().text.value, responder_text))
+  var simulation = Simulation.new(World.new(bicycle().text.value, responder_text))
 
   // An action that makes no sense just then, such as restarting a running node, is left out.
   for _ in 0..rng.below(60) {
@@ -226,7 +226,7 @@ fn expect_no_arbiter(story: Story) {
 }
 
 fn agreed() -> Simulation {
-  Simulation.new(World.new(1, bicycle().text.value, bicycle().text.value))
+  Simulation.new(World.new(bicycle().text.value, bicycle().text.value))
 }
 
 test "the arbiter hears nothing of a story in which every answer comes in time" (seed: u64) {

@@ -12,6 +12,9 @@ pub spec fn player(world: World, side: Side) -> Player {
 
 pub spec fn is_honest(world: World, side: Side) -> Bool { player(world, side) is :honest(_) }
 
+// Whether an exchange is one of the script's own.
+pub spec fn is_own(world: World, exchange: Int) -> Bool { 1 <= exchange <= world.settings.attempts }
+
 pub spec fn is_written_by(token: Token, node: Node) -> Bool {
   match token {
     :promise(side, _) | :signature(side, _) | :cancel_request(side, _) => node == :party(side)
@@ -30,18 +33,18 @@ pub spec fn carries(message: Message, token: Token) -> Bool {
 pub spec fn can_show(world: World, side: Side, token: Token) -> Bool {
   match player(world, side) {
     :honest(party) => party.evidence.has(token)
-    :cheater(received) => received.has(token) or is_free_to_cheater(token, side, world.exchange)
+    :cheater(received) => received.has(token) or is_free_to_cheater(world, side, token)
   }
 }
 
 // A cheater can write its own tokens, and is assumed to have all those of other exchanges.
-pub spec fn is_free_to_cheater(token: Token, cheater: Side, this_exchange: Int) -> Bool {
+pub spec fn is_free_to_cheater(world: World, cheater: Side, token: Token) -> Bool {
   match token {
     :promise(author, deal) | :signature(author, deal) =>
-      author == cheater or deal.exchange != this_exchange
-    :cancel_request(author, exchange) => author == cheater or exchange != this_exchange
-    :completion(deal) => deal.exchange != this_exchange
-    :cancellation(exchange) => exchange != this_exchange
+      author == cheater or not is_own(world, deal.exchange)
+    :cancel_request(author, exchange) => author == cheater or not is_own(world, exchange)
+    :completion(deal) => not is_own(world, deal.exchange)
+    :cancellation(exchange) => not is_own(world, exchange)
   }
 }
 
@@ -51,23 +54,32 @@ pub spec fn is_entitled(world: World, node: Node, token: Token) -> Bool {
     or world.given.has((node, token))
     or (node is :party(side)
       and not is_honest(world, side)
-      and is_free_to_cheater(token, side, world.exchange))
+      and is_free_to_cheater(world, side, token))
 }
 
 // A binding contract is both signatures on one text, or the arbiter's completion.
 pub spec fn has_contract(world: World, side: Side, deal: Deal) -> Bool {
-  deal.exchange == world.exchange
+  is_own(world, deal.exchange)
     and ((can_show(world, side, :signature(:initiator, deal))
         and can_show(world, side, :signature(:responder, deal)))
       or can_show(world, side, :completion(deal)))
 }
 
-// Whether an honest side has promised, and has neither a contract nor a cancellation for it.
+// Whether a side is honest, and has promised this deal.
+pub spec fn has_promised(world: World, side: Side, deal: Deal) -> Bool {
+  player(world, side) is :honest(party) and party.evidence.has(:promise(side, deal))
+}
+
+// Whether a side holds this contract, or the cancellation of its exchange.
+pub spec fn is_settled(world: World, side: Side, deal: Deal) -> Bool {
+  has_contract(world, side, deal) or can_show(world, side, :cancellation(deal.exchange))
+}
+
+// Whether an honest side has promised in its current exchange, and that isn't settled for it.
 pub spec fn is_waiting(world: World, side: Side) -> Bool {
   player(world, side) is :honest(party)
-    and party.evidence.has(:promise(side, party.deal))
-    and not has_contract(world, side, party.deal)
-    and not party.evidence.has(:cancellation(world.exchange))
+    and has_promised(world, side, party.deal)
+    and not is_settled(world, side, party.deal)
 }
 
 // The code, and so the report, answers each of these questions as the terms do.
@@ -77,15 +89,13 @@ pub proof fn code_agrees_on_tokens(world: World, side: Side, token: Token) {
 }
 
 pub proof fn code_agrees_on_contracts(world: World, side: Side, deal: Deal) {
-  require deal.exchange == world.exchange
-
-  claim world.has_contract(side, deal.text.value) == has_contract(world, side, deal)
+  claim world.has_contract(side, deal) == has_contract(world, side, deal)
 }
 
 pub proof fn code_agrees_on_stages(world: World, side: Side) {
   claim (world.stage(side) is some(stage) and stage.is_waiting) == is_waiting(world, side)
   claim if player(world, side) is :honest(party) {
     (world.stage(side) == :bound) == has_contract(world, side, party.deal)
-      and (world.stage(side) == :canceled) == party.evidence.has(:cancellation(world.exchange))
+      and (world.stage(side) == :canceled) == party.evidence.has(:cancellation(party.deal.exchange))
   }
 }

@@ -8,6 +8,9 @@ pub table Side.other(self) -> Side {
   :responder => :initiator
 }
 
+// Both parties begin in this exchange, and a token is of this one unless it's said not to be.
+pub const first_exchange = 1
+
 // A contract's text, in one attempt to sign it. The exchange's number keeps the tokens of one
 // attempt from counting in another. The text is shared, since it may be long and every token names
 // it.

@@ -1,6 +1,6 @@
-// One exchange: two parties, the arbiter, and all that they've sent. There's no clock here. A party
-// may time out at any moment, and a message may be delivered at any later step, any number of times
-// or never. That covers every delay, loss and crash, since a node saves before it sends.
+// A script's exchanges: two parties, the arbiter, and all that they've sent. There's no clock here.
+// A party may time out at any moment, and a message may be delivered at any later step, any number
+// of times or never. That covers every delay, loss and crash, since a node saves before it sends.
 import ./arbiter { Arbiter, Refusal, is_request }
 import ./party { Objection, Party, Settings, Stage }
 import ./terms
@@ -10,7 +10,7 @@ import ./tokens { Deal, Envelope, Message, Node, Side, Token, binds }
 pub type Player = honest(Party) | cheater(received: Set<Token>)
 
 pub type World {
-  pub readonly exchange: Int,
+  pub readonly settings: Settings,
   pub readonly initiator: Player,
   pub readonly responder: Player,
   pub readonly arbiter: Arbiter,
@@ -19,7 +19,7 @@ pub type World {
   pub readonly given: ProofOnly<SpecSet<(Node, Token)>> = proof_only(SpecSet<(Node, Token)>()),
 }
   claim every side: Side {
-    if @player(side) is :honest(party) { party.side == side and party.deal.exchange == @exchange }
+    if @player(side) is :honest(party) { party.side == side and party.settings == @settings }
   }
   // Nothing that's sent or held is forged.
   claim every envelope in @sent { @is_genuine_message(envelope.message) }
@@ -27,12 +27,7 @@ pub type World {
     every token in @player(side).evidence() { @is_genuine(token) }
   }
   // The arbiter only cancels if the initiator asked, and only completes what both have promised.
-  claim if @arbiter.rulings.get(@exchange) is some(:cancellation(_)) {
-    @is_genuine(:cancel_request(:initiator, @exchange))
-  }
-  claim if @arbiter.rulings.get(@exchange) is some(:completion(deal)) {
-    @is_genuine(:promise(:initiator, deal)) and @is_genuine(:promise(:responder, deal))
-  }
+  claim every _, ruling in @arbiter.rulings { @is_grounded(ruling) }
   // A node only holds, sends or rules on another's token once that has been delivered to it.
   claim every side: Side {
     every token in @player(side).evidence() { @came_by(:party(side), token) }
@@ -57,7 +52,7 @@ pub type World {
 
 // Nothing is undone: what was sent stays sent, what was held stays held, and terms don't change.
 pub spec fn World.follows(self, earlier: World) -> Bool {
-  @exchange == earlier.exchange
+  @settings == earlier.settings
     and (every envelope in earlier.sent { @sent.has(envelope) })
     and (every exchange, ruling in earlier.arbiter.rulings {
       @arbiter.rulings.get(exchange) == ruling
@@ -72,9 +67,18 @@ pub spec fn World.follows(self, earlier: World) -> Bool {
 
 // Whether the token's author has issued it. Cheaters and other exchanges may have issued anything.
 pub spec fn World.is_genuine(self, token: Token) -> Bool {
-  token.exchange() != @exchange or match token.author() {
+  not @settings.covers(token.exchange()) or match token.author() {
     :party(side) => @holds(side, token)
-    :arbiter => @arbiter.rulings.get(@exchange) == token
+    :arbiter => @arbiter.rulings.get(token.exchange()) == token
+  }
+}
+
+pub spec fn World.is_grounded(self, ruling: Token) -> Bool {
+  match ruling {
+    :cancellation(exchange) => @is_genuine(:cancel_request(:initiator, exchange))
+    :completion(deal) =>
+      @is_genuine(:promise(:initiator, deal)) and @is_genuine(:promise(:responder, deal))
+    else => false
   }
 }
 
@@ -91,7 +95,7 @@ pub spec fn World.came_by(self, node: Node, token: Token) -> Bool {
 
 pub spec fn World.may_send(self, node: Node, token: Token) -> Bool {
   @came_by(node, token)
-    or (node is :party(side) and not @is_honest(side) and token.exchange() != @exchange)
+    or (node is :party(side) and not @is_honest(side) and not @settings.covers(token.exchange()))
 }
 
 pub spec fn World.was_asked_for(self, ruling: Token) -> Bool {
@@ -119,19 +123,19 @@ pub data Forgery { token: Token }
 
 // Each party has its own copy of the text, and they may differ.
 pub fn World.new(
-  exchange: Int,
   initiator_text: Str,
   responder_text: Str,
   settings: Settings = Settings {},
 ) -> World {
   claim result.initiator is :honest(party) and party.deal.text.value == initiator_text
   claim result.responder is :honest(party) and party.deal.text.value == responder_text
+  claim result.settings == settings
   claim result.given.is_empty() and result.sent.is_empty()
 
   World {
-    exchange,
-    initiator: :honest(Party.new(:initiator, Deal.new(exchange, initiator_text), settings)),
-    responder: :honest(Party.new(:responder, Deal.new(exchange, responder_text), settings)),
+    settings,
+    initiator: :honest(Party.new(:initiator, initiator_text, settings)),
+    responder: :honest(Party.new(:responder, responder_text, settings)),
     arbiter: Arbiter.new(),
   }
 }
@@ -158,18 +162,19 @@ pub fn Player.evidence(self) -> read Set<Token> {
 }
 
 // A cheater can sign anything in its own name. To assume the worst, it has also collected every
-// token of every other exchange.
+// token of every exchange that isn't the script's.
 pub fn World.holds(self, side: Side, token: Token) -> Bool {
   match @player(side) {
     :honest(party) => party.evidence.has(token)
-    :cheater(received) =>
-      received.has(token) or token.author() == :party(side) or token.exchange() != @exchange
+    :cheater(received) => received.has(token)
+      or token.author() == :party(side)
+      or not @settings.covers(token.exchange())
   }
 }
 
-// Whether this side could show a court a binding contract on this text.
-pub fn World.has_contract(self, side: Side, text: Str) -> Bool {
-  binds(Deal.new(@exchange, text), token => @holds(side, token))
+// Whether this side could show a court a binding contract from one of the script's exchanges.
+pub fn World.has_contract(self, side: Side, deal: Deal) -> Bool {
+  @settings.covers(deal.exchange) and binds(deal, token => @holds(side, token))
 }
 
 pub fn World.start(edit self) -> Envelope? {
@@ -187,7 +192,7 @@ pub fn World.time_out(edit self, side: Side) -> Envelope? {
           and @player(side) is :honest(party)
           and party.resends_left == before.resends_left - 1
       } else {
-        sent.to == :arbiter and is_request(sent.message, @exchange)
+        sent.to == :arbiter and is_request(sent.message, before.deal.exchange)
       }
   }
 
@@ -208,20 +213,22 @@ pub fn World.deliver(edit self, envelope: Envelope) -> Delivery {
   }
 
   // The arbiter answers a request with its ruling, and that ruling ends an honest party's wait.
-  claim if envelope.to == :arbiter and is_request(envelope.message, @exchange) {
-    result.reply is some(reply)
-      and @sent.has(reply)
-      and reply.to == envelope.from
-      and reply.message is :single(ruling)
-      and @arbiter.rulings.get(@exchange) == ruling
+  claim every exchange: Int {
+    if envelope.to == :arbiter and is_request(envelope.message, exchange) {
+      result.reply is some(reply)
+        and @sent.has(reply)
+        and reply.to == envelope.from
+        and reply.message is :single(ruling)
+        and @arbiter.rulings.get(exchange) == ruling
+    }
   }
 
   claim if envelope.to is :party(side)
-      and (old self).stage(side) is some(stage)
-      and stage != :idle
+      and (old self).player(side) is :honest(before)
+      and before.stage() != :idle
       and envelope.message is :single(ruling)
-      and @arbiter.rulings.get(@exchange) == ruling {
-    @stage(side) is some(:bound | :canceled)
+      and @arbiter.rulings.get(before.deal.exchange) == ruling {
+    terms.is_settled(self, side, before.deal)
   }
 
   @given = proof_only(with_delivery(@given, envelope))

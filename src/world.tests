@@ -1,6 +1,6 @@
 import ./samples { bargain, bicycle, other_bicycle }
 
-fn agreed() -> World { World.new(1, bicycle().text.value, bicycle().text.value) }
+fn agreed() -> World { World.new(bicycle().text.value, bicycle().text.value) }
 
 // Delivers a message, then the reply to it, and so on, until `count` have been delivered.
 fn World.relay(edit self, first: Envelope?, count: Int = 4) {
@@ -18,9 +18,7 @@ fn World.trick(edit self, side: Side, to: Node, message: Message) {
   @relay(@send_by_hand(side, to, message))
 }
 
-fn World.holders(self) -> List<Side> {
-  Side.all.filter(side => @has_contract(side, bicycle().text.value))
-}
+fn World.holders(self) -> List<Side> { Side.all.filter(side => @has_contract(side, bicycle())) }
 
 test "with nothing in the way, both get the contract and the arbiter hears nothing" {
   var world = agreed()
@@ -41,11 +39,11 @@ test "wherever the exchange stops, and whoever asks first, both get the contract
 }
 
 test "parties with different texts get no contract" {
-  var world = World.new(1, bicycle().text.value, bargain().text.value)
+  var world = World.new(bicycle().text.value, bargain().text.value)
   world.open()
   world.ask_arbiter(:initiator)
   expect world.arbiter.rulings.get(1) == :cancellation(1)
-  expect not world.has_contract(each(Side.all), each(bicycle(), bargain()).text.value)
+  expect not world.has_contract(each(Side.all), each(bicycle(), bargain()))
 }
 
 test "a responder that completes in secret can't keep the contract to itself" {
@@ -95,4 +93,20 @@ test "a cheater can replay another exchange's tokens, to no effect" {
   world.trick(:responder, :party(:initiator), :single(:completion(other_bicycle())))
   world.trick(:responder, :arbiter, :single(:cancel_request(:initiator, 2)))
   expect world.holders().is_empty() and not world.arbiter.rulings.has(1)
+}
+
+test "a cheater is handed just the tokens of the exchanges that aren't the script's" {
+  var world = World.new("a deal", "a deal", Settings { attempts: 3 })
+  world.corrupt(:responder)
+  exchange = each(-1..=5)
+  deal = Deal.new(exchange, "a deal")
+  token = each(
+    Token.promise(:initiator, deal),
+    :signature(:initiator, deal),
+    :cancel_request(:initiator, exchange),
+    :cancellation(exchange),
+    :completion(deal),
+  )
+  expect world.holds(:responder, token) == (exchange is not 1..=3)
+  expect not world.has_contract(:responder, deal)
 }
