@@ -6,7 +6,8 @@
 //   4. The responder signs.
 //
 // A party that has waited too long resends its latest message, and when it has no resends left it
-// turns to the arbiter.
+// turns to the arbiter. If that cancels the exchange and attempts remain, the initiator opens the
+// next with an offer: its new promise, and the cancellation to show that the last one is off.
 import ./tokens { Deal, Envelope, Message, Side, Token, binds, first_exchange }
 
 pub const max_resends = 100
@@ -24,34 +25,59 @@ pub data Settings {
 // Whether this is one of the exchanges that the parties may use.
 pub fn Settings.covers(self, exchange: Int) -> Bool { first_exchange <= exchange <= @attempts }
 
+fn Settings.has_next(self, exchange: Int) -> Bool { first_exchange <= exchange < @attempts }
+
 // A party saves all of this, and its stage follows from the evidence, so a crash loses nothing. It
 // has to save a token, or spend a resend, before it sends the message.
 pub type Party {
   pub readonly side: Side,
-  pub readonly deal: Deal,
+  pub readonly deal: Deal,  // in its current exchange
   pub readonly settings: Settings,
   pub readonly evidence: Set<Token> = Set(),
   pub readonly resends_left: Resends = 0,  // for its latest message to the other party
 }
   claim @settings.covers(@deal.exchange)
-  // It only holds tokens of its own exchange, and over its own text.
+  // It only holds tokens over its own text, and of its current exchange or an earlier one.
   claim every token in @evidence { is_about(token, @deal) }
+  claim every token in @evidence {
+    if token.exchange() < @deal.exchange { is_void(token, @side, @evidence) }
+  }
+  // Every later exchange begins with an offer.
+  claim if @deal.exchange > first_exchange {
+    @evidence.has(:promise(@side, @deal)) and @evidence.has(:cancellation(@deal.exchange - 1))
+  }
   claim is_in_order(@side, @deal, @evidence)
   // It only asks to cancel once its resends are spent.
   claim if @evidence.has(:cancel_request(@side, @deal.exchange)) { @resends_left == 0 }
-  // It never loses a token, or changes its terms.
+  // It never loses a token, changes its terms or goes back to an earlier exchange.
   claim every method {
     @side == old @side
-      and @deal == old @deal
+      and @deal.text == (old @deal).text
+      and @deal.exchange >= (old @deal).exchange
       and @settings == old @settings
       and every token in old @evidence { @evidence.has(token) }
   }
 
 pub spec fn is_about(token: Token, deal: Deal) -> Bool {
-  token.exchange() == deal.exchange and if token.deal() is some(named) { named == deal }
+  first_exchange <= token.exchange() <= deal.exchange
+    and if token.deal() is some(named) { named.text == deal.text }
 }
 
-// Which tokens an honest party can hold together.
+// Why a token of an exchange that a party has left can't be used against it.
+pub spec fn is_void(token: Token, side: Side, evidence: Set<Token>) -> Bool {
+  is_canceled = evidence.has(:cancellation(token.exchange()))
+  match token {
+    :promise(author, _) => author != side or is_canceled
+    // That would take a cancellation that the initiator never asked for, which a World rules out.
+    :signature(author, deal) => author != side
+      or (side == :initiator
+        and is_canceled
+        and not evidence.has(:cancel_request(side, deal.exchange)))
+    else => true
+  }
+}
+
+// Which tokens of its current exchange an honest party can hold together.
 pub spec fn is_in_order(side: Side, deal: Deal, evidence: Set<Token>) -> Bool {
   has_promised = evidence.has(:promise(side, deal))
   has_other_promise = evidence.has(:promise(side.other(), deal))
@@ -110,7 +136,17 @@ pub fn Party.receive(edit self, message: Message) -> Reaction {
   // No message makes it call the arbiter. Only a timeout does.
   claim if result is :kept(some(reply)) { reply.to != :arbiter }
 
-  :single(token) = message else return :ignored(:unexpected)
+  match message {
+    :single(token) => @receive_token(token)
+    :pair(:promise(:initiator, offered), :cancellation(canceled))
+      if @side == :responder
+        and @settings.has_next(canceled)
+        and offered.exchange == canceled + 1 => @receive_offer(offered, canceled)
+    :pair(_, _) => :ignored(:unexpected)
+  }
+}
+
+fn Party.receive_token(edit self, token: Token) -> Reaction {
   if token.exchange() != @deal.exchange { return :ignored(:other_exchange) }
   if token.deal() is some(deal) and deal != @deal { return :ignored(:other_text) }
   if @is_reminder(token) and @resends_left > 0 { return :kept(@resend()) }
@@ -119,7 +155,27 @@ pub fn Party.receive(edit self, message: Message) -> Reaction {
   answer = @reply_to(token)
   @evidence.add(token)
   reply = answer else return :kept(none)
+  @deal.exchange = reply.exchange()
   @evidence.add(reply)
+  @resends_left = @settings.resends
+  :kept(@latest_message())
+}
+
+// A responder only leaves an exchange that can't bind it any more, so it's never bound twice.
+fn Party.receive_offer(edit self, offered: Deal, canceled: Int) -> Reaction {
+  proved require @side == :responder
+    and @settings.has_next(canceled)
+    and offered.exchange == canceled + 1
+
+  if offered.text != @deal.text { return :ignored(:other_text) }
+  stage = @stage()
+  may_leave = if stage.is_waiting { canceled == @deal.exchange } else { stage != :bound }
+  if offered.exchange <= @deal.exchange or not may_leave { return :ignored(:unexpected) }
+
+  @deal.exchange = offered.exchange
+  @evidence.add(:promise(:initiator, @deal))
+  @evidence.add(:cancellation(canceled))
+  @evidence.add(:promise(:responder, @deal))
   @resends_left = @settings.resends
   :kept(@latest_message())
 }
@@ -165,6 +221,8 @@ fn Party.reply_to(self, token: Token) -> Token? {
     :promise(:initiator, _) => :promise(:responder, @deal)
     :promise(:responder, _) => :signature(:initiator, @deal)
     :signature(:initiator, _) => :signature(:responder, @deal)
+    :cancellation(exchange) if @side == :initiator and @settings.has_next(exchange) =>
+      :promise(:initiator, Deal { ..@deal, exchange: exchange + 1 })
     :signature(:responder, _) | :cancel_request(_, _) | :cancellation(_) | :completion(_) => none
   }
 }
@@ -174,11 +232,19 @@ fn Party.resend(edit self) -> Envelope {
   @latest_message()
 }
 
-// What a party that has promised has to say to the other: its signature if it has signed.
+// The last thing that a party has said to the other. It must have promised.
 fn Party.latest_message(self) -> Envelope {
+  promise = Token.promise(@side, @deal)
   signature = Token.signature(@side, @deal)
-  token = if @evidence.has(signature) { signature } else { :promise(@side, @deal) }
-  Envelope { from: :party(@side), to: :party(@side.other()), message: :single(token) }
+  message: Message = if @evidence.has(signature) {
+    :single(signature)
+  } else if @side == :initiator and @deal.exchange > first_exchange {
+    :pair(promise, :cancellation(@deal.exchange - 1))
+  } else {
+    :single(promise)
+  }
+
+  Envelope { from: :party(@side), to: :party(@side.other()), message }
 }
 
 fn Party.to_arbiter(self, take message: Message) -> Envelope {

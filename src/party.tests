@@ -133,3 +133,97 @@ test "a responder that has a ruling doesn't sign, even with resends left" {
   _ = responder.reply(each(Token.completion(bicycle()), :cancellation(1)))
   expect responder.receive(:single(:signature(:initiator, bicycle()))) == :ignored(:unexpected)
 }
+
+fn deal_in(exchange: Int) -> Deal { Deal { ..bicycle(), exchange } }
+
+fn offer(canceled: Int) -> Message {
+  :pair(:promise(:initiator, deal_in(canceled + 1)), :cancellation(canceled))
+}
+
+test "an initiator follows each cancellation but the last with an offer, and may resend that" {
+  var initiator = offered(Settings { resends: 1, attempts: 3 })
+  for canceled in 1..3 {
+    expect initiator.reply(:cancellation(canceled)) == offer(canceled)
+    expect initiator.receive(:single(:cancellation(canceled))) == :ignored(:other_exchange)
+    expect initiator.time_out()?.message == offer(canceled)
+    expect initiator.time_out()?.message == :single(:cancel_request(:initiator, canceled + 1))
+  }
+
+  expect initiator.reply(:cancellation(3)) is none
+  expect initiator.stage() == :canceled
+}
+
+// A responder that may use exchanges 1 to 5, and has promised in the second.
+fn in_second_exchange() -> Party {
+  var responder = Party.new(:responder, bicycle().text.value, Settings { attempts: 5 })
+  _ = responder.receive(offer(1))
+  responder
+}
+
+fn Party.takes_offer(edit self, canceled: Int) -> Bool {
+  before = self
+  reaction = @receive(offer(canceled))
+  :kept(reply) = reaction else {
+    expect reaction == :ignored(:unexpected) and self == before
+    return false
+  }
+
+  expect reply?.message == :single(:promise(:responder, deal_in(canceled + 1)))
+  expect @evidence.has_all(before.evidence) and @evidence.has_all(Set.of(offer(canceled).tokens()))
+  expect @stage() == :committed
+  true
+}
+
+test "a responder that hasn't promised takes an offer of any of the script's later exchanges" {
+  var responder = Party.new(:responder, bicycle().text.value, Settings { attempts: 5 })
+  canceled = each(-1..=6)
+  expect responder.takes_offer(canceled) == (canceled is 1..=4)
+}
+
+test "a responder that's waiting only takes an offer that cancels its own exchange" {
+  var responder = in_second_exchange()
+  canceled = each(0..=5)
+  expect responder.takes_offer(canceled) == (canceled == 2)
+}
+
+test "a responder that's released takes an offer of any later exchange" {
+  var responder = in_second_exchange()
+  expect responder.reply(:cancellation(2)) is none
+  canceled = each(0..=5)
+  expect responder.takes_offer(canceled) == (canceled is 2..=4)
+}
+
+test "a responder that's bound takes no offer" {
+  var responder = in_second_exchange()
+  _ = responder.reply(each(Token.signature(:initiator, deal_in(2)), :completion(deal_in(2))))
+  expect not responder.takes_offer(each(0..=5))
+}
+
+test "an offer on a different text is ignored as that, whatever else is wrong with it" {
+  var responder = in_second_exchange()
+  canceled = each(1..=4)
+  promise = Token.promise(:initiator, Deal { ..bargain(), exchange: canceled + 1 })
+  expect responder.receive(:pair(promise, :cancellation(canceled))) == :ignored(:other_text)
+}
+
+test "no other pair is an offer" {
+  var responder =
+    Party.new(:responder, each(bicycle(), bargain()).text.value, Settings { attempts: 3 })
+  promise = Token.promise(:initiator, deal_in(2))
+  message = each(
+    Message.pair(:cancellation(1), promise),
+    :pair(promise, :cancellation(2)),
+    :pair(promise, :cancellation(Int.max_value())),
+    :pair(promise, :cancel_request(:initiator, 1)),
+    :pair(:promise(:responder, deal_in(2)), :cancellation(1)),
+    :pair(:promise(:initiator, deal_in(3)), :cancellation(1)),
+    offer(0),
+    offer(3),
+  )
+  expect responder.receive(message) == :ignored(:unexpected)
+}
+
+test "an initiator takes no offer" {
+  var initiator = offered(Settings { attempts: 3 })
+  expect not initiator.takes_offer(1)
+}

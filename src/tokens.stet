@@ -48,7 +48,8 @@ pub fn Token.deal(self) -> Deal? {
   }
 }
 
-// A party asks the arbiter to complete a contract by sending it the pair of promises.
+// A party asks the arbiter to complete a contract by sending it the pair of promises. The initiator
+// offers a new exchange by pairing its promise with the cancellation of the one before.
 pub type Message = single(Token) | pair(Token, Token)
 
 pub fn Message.tokens(self) -> List<Token> {

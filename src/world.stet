@@ -60,7 +60,9 @@ pub spec fn World.follows(self, earlier: World) -> Bool {
     and every side: Side {
       (every token in earlier.player(side).evidence() { @player(side).evidence().has(token) })
         and if @player(side) is :honest(party) {
-          earlier.player(side) is :honest(before) and party.deal == before.deal
+          earlier.player(side) is :honest(before)
+            and party.deal.text == before.deal.text
+            and party.deal.exchange >= before.deal.exchange
         }
     }
 }
