@@ -8,6 +8,7 @@ const arbiter_crash: [u8] = embed "../examples/arbiter-crash.txt"
 const late_restart: [u8] = embed "../examples/late-restart.txt"
 const bob_vanishes: [u8] = embed "../examples/bob-vanishes.txt"
 const swapped_text: [u8] = embed "../examples/swapped-text.txt"
+const bad_network: [u8] = embed "../examples/bad-network.txt"
 const cancel_then_sign: [u8] = embed "../examples/cancel-then-sign.txt"
 
 fn with_tool(scene: fn()) {
@@ -110,6 +111,16 @@ test "canceling and then signing gains nothing" {
   expect played.contains("\nBoth hold a binding contract")
 }
 
+test "trying again outlasts a broken link" {
+  played = play_example(bad_network)
+  expect played.contains(
+    "33s  bob receives alice's promise from exchange 2 and arbiter's cancellation\n"
+  )
+  expect played.ends_with(
+    "\nBoth hold a binding contract on \"Alice sells Bob her bicycle for $80\" from exchange 2.\n"
+  )
+}
+
 test "a cheater that signs and stops listening may be left with nothing" {
   played = report_of("""
     contract "a deal"
@@ -175,7 +186,7 @@ test "memory doesn't multiply a text's size by the number of lines, wherever it'
 
 // Changes one byte of a valid script, or cuts it off there.
 test "a damaged script doesn't hang the program, or make it panic" (position: u16, new_byte: u8?) {
-  var input = copy each(slow_promise, arbiter_crash, swapped_text)
+  var input = copy each(slow_promise, arbiter_crash, swapped_text, bad_network)
   index = Int(position) % input.size
   if new_byte is some(byte) { input[index] = byte } else { input.truncate(index) }
   _ = tasks.isolated(
@@ -301,4 +312,308 @@ test "two cheaters' contracts get a line each, lowest exchange first" {
     Both hold a binding contract on "a" from exchange 3.
 
     """)
+}
+
+test "an offer releases a waiting bob before the arbiter does" {
+  source = """
+    contract "A bicycle for $80"
+    attempts 2
+    link bob to alice fails
+    wait 1s
+    link bob to alice works
+    """
+  expect report_of(source) == """
+    Contract "A bicycle for $80"
+
+       0s  link bob to alice fails
+       0s  alice sends alice's promise to bob
+       1s  bob receives alice's promise
+       1s  bob sends bob's promise to alice
+       1s  the link loses bob's promise
+       1s  link bob to alice works
+      10s  alice times out
+      10s  alice sends alice's cancel-request to arbiter
+      11s  arbiter receives alice's cancel-request
+      11s  arbiter sends arbiter's cancellation to alice
+      11s  bob times out
+      11s  bob sends alice's promise and bob's promise to arbiter
+      12s  alice receives arbiter's cancellation
+      12s  alice sends alice's promise from exchange 2 and arbiter's cancellation to bob
+      12s  arbiter receives alice's promise and bob's promise
+      12s  arbiter sends arbiter's cancellation to bob
+      13s  bob receives alice's promise from exchange 2 and arbiter's cancellation
+      13s  bob sends bob's promise from exchange 2 to alice
+      13s  bob receives arbiter's cancellation, and ignores it: it's from another exchange
+      14s  alice receives bob's promise from exchange 2
+      14s  alice sends alice's signature from exchange 2 to bob
+      15s  bob receives alice's signature from exchange 2
+      15s  bob sends bob's signature from exchange 2 to alice
+      16s  alice receives bob's signature from exchange 2
+
+    alice is honest, is bound, and holds:
+      alice's promise
+      alice's cancel-request
+      arbiter's cancellation
+      alice's promise from exchange 2
+      bob's promise from exchange 2
+      alice's signature from exchange 2
+      bob's signature from exchange 2
+
+    bob is honest, is bound, and holds:
+      alice's promise
+      bob's promise
+      alice's promise from exchange 2
+      arbiter's cancellation
+      bob's promise from exchange 2
+      alice's signature from exchange 2
+      bob's signature from exchange 2
+
+    arbiter has issued:
+      arbiter's cancellation
+
+    Both hold a binding contract on "A bicycle for $80" from exchange 2.
+
+    """
+}
+
+test "a bob that was down joins a later exchange" {
+  source = """
+    contract "A bicycle for $80"
+    attempts 3
+    resends 1
+    bob crashes
+    wait 50s
+    bob restarts
+    """
+  expect report_of(source) == """
+    Contract "A bicycle for $80"
+
+       0s  bob crashes
+       0s  alice sends alice's promise to bob
+       1s  bob is down, and misses alice's promise
+      10s  alice times out
+      10s  alice sends alice's promise to bob
+      11s  bob is down, and misses alice's promise
+      20s  alice times out
+      20s  alice sends alice's cancel-request to arbiter
+      21s  arbiter receives alice's cancel-request
+      21s  arbiter sends arbiter's cancellation to alice
+      22s  alice receives arbiter's cancellation
+      22s  alice sends alice's promise from exchange 2 and arbiter's cancellation to bob
+      23s  bob is down, and misses alice's promise from exchange 2 and arbiter's cancellation
+      32s  alice times out
+      32s  alice sends alice's promise from exchange 2 and arbiter's cancellation to bob
+      33s  bob is down, and misses alice's promise from exchange 2 and arbiter's cancellation
+      42s  alice times out
+      42s  alice sends alice's cancel-request from exchange 2 to arbiter
+      43s  arbiter receives alice's cancel-request from exchange 2
+      43s  arbiter sends arbiter's cancellation from exchange 2 to alice
+      44s  alice receives arbiter's cancellation from exchange 2
+      44s  alice sends alice's promise from exchange 3 and arbiter's cancellation from exchange 2 to bob
+      45s  bob is down, and misses alice's promise from exchange 3 and arbiter's cancellation from exchange 2
+      50s  bob restarts
+      54s  alice times out
+      54s  alice sends alice's promise from exchange 3 and arbiter's cancellation from exchange 2 to bob
+      55s  bob receives alice's promise from exchange 3 and arbiter's cancellation from exchange 2
+      55s  bob sends bob's promise from exchange 3 to alice
+      56s  alice receives bob's promise from exchange 3
+      56s  alice sends alice's signature from exchange 3 to bob
+      57s  bob receives alice's signature from exchange 3
+      57s  bob sends bob's signature from exchange 3 to alice
+      58s  alice receives bob's signature from exchange 3
+
+    alice is honest, is bound, and holds:
+      alice's promise
+      alice's cancel-request
+      arbiter's cancellation
+      alice's promise from exchange 2
+      alice's cancel-request from exchange 2
+      arbiter's cancellation from exchange 2
+      alice's promise from exchange 3
+      bob's promise from exchange 3
+      alice's signature from exchange 3
+      bob's signature from exchange 3
+
+    bob is honest, is bound, and holds:
+      alice's promise from exchange 3
+      arbiter's cancellation from exchange 2
+      bob's promise from exchange 3
+      alice's signature from exchange 3
+      bob's signature from exchange 3
+
+    arbiter has issued:
+      arbiter's cancellation
+      arbiter's cancellation from exchange 2
+
+    Both hold a binding contract on "A bicycle for $80" from exchange 3.
+
+    """
+}
+
+test "a bob that's bound can't be bound again by an offer" {
+  source = """
+    contract "A bicycle for $80"
+    attempts 2
+    wait 1s
+    alice cheats
+    alice sends alice's cancel-request to arbiter
+    wait 2s
+    alice sends alice's signature to bob
+    alice sends alice's promise from exchange 2 and arbiter's cancellation to bob
+    """
+  expect report_of(source) == """
+    Contract "A bicycle for $80"
+
+       0s  alice sends alice's promise to bob
+       1s  bob receives alice's promise
+       1s  bob sends bob's promise to alice
+       1s  alice stops following the rules
+       1s  alice sends alice's cancel-request to arbiter
+       2s  alice receives bob's promise
+       2s  arbiter receives alice's cancel-request
+       2s  arbiter sends arbiter's cancellation to alice
+       3s  alice receives arbiter's cancellation
+       3s  alice sends alice's signature to bob
+       3s  alice sends alice's promise from exchange 2 and arbiter's cancellation to bob
+       4s  bob receives alice's signature
+       4s  bob sends bob's signature to alice
+       4s  bob receives alice's promise from exchange 2 and arbiter's cancellation, and ignores it: it isn't expected now
+       5s  alice receives bob's signature
+
+    alice is cheating, and holds:
+      alice's promise
+      bob's promise
+      arbiter's cancellation
+      bob's signature
+      anything that alice cares to sign
+
+    bob is honest, is bound, and holds:
+      alice's promise
+      bob's promise
+      alice's signature
+      bob's signature
+
+    arbiter has issued:
+      arbiter's cancellation
+
+    Both hold a binding contract on "A bicycle for $80".
+
+    """
+}
+
+test "another exchange's cancellation doesn't make a waiting bob leave his own" {
+  source = """
+    contract "A bicycle for $80"
+    attempts 3
+    wait 1s
+    alice cheats
+    alice sends alice's promise from exchange 3 and arbiter's cancellation from exchange 2 to bob
+    alice sends alice's cancel-request from exchange 2 to arbiter
+    wait 2s
+    alice sends alice's promise from exchange 3 and arbiter's cancellation from exchange 2 to bob
+    alice sends alice's promise from exchange 2 to bob
+    """
+  expect report_of(source) == """
+    Contract "A bicycle for $80"
+
+       0s  alice sends alice's promise to bob
+       1s  bob receives alice's promise
+       1s  bob sends bob's promise to alice
+       1s  alice stops following the rules
+       1s  alice can't forge arbiter's cancellation from exchange 2, and sends nothing
+       1s  alice sends alice's cancel-request from exchange 2 to arbiter
+       2s  alice receives bob's promise
+       2s  arbiter receives alice's cancel-request from exchange 2
+       2s  arbiter sends arbiter's cancellation from exchange 2 to alice
+       3s  alice receives arbiter's cancellation from exchange 2
+       3s  alice sends alice's promise from exchange 3 and arbiter's cancellation from exchange 2 to bob
+       3s  alice sends alice's promise from exchange 2 to bob
+       4s  bob receives alice's promise from exchange 3 and arbiter's cancellation from exchange 2, and ignores it: it isn't expected now
+       4s  bob receives alice's promise from exchange 2, and ignores it: it's from another exchange
+      11s  bob times out
+      11s  bob sends alice's promise and bob's promise to arbiter
+      12s  arbiter receives alice's promise and bob's promise
+      12s  arbiter sends arbiter's completion to bob
+      13s  bob receives arbiter's completion
+
+    alice is cheating, and holds:
+      alice's promise
+      bob's promise
+      arbiter's cancellation from exchange 2
+      anything that alice cares to sign
+
+    bob is honest, is bound, and holds:
+      alice's promise
+      bob's promise
+      arbiter's completion
+
+    arbiter has issued:
+      arbiter's cancellation from exchange 2
+      arbiter's completion
+
+    Only bob holds a binding contract on "A bicycle for $80". alice cheated, and isn't owed a copy.
+
+    """
+}
+
+test "a cheating bob can't revive the exchange that alice has left" {
+  source = """
+    contract "A bicycle for $80"
+    attempts 2
+    bob cheats
+    wait 13s
+    bob sends bob's promise to alice
+    bob sends alice's promise and bob's promise to arbiter
+    bob sends bob's promise from exchange 2 to alice
+    link alice to arbiter fails
+    """
+  expect report_of(source) == """
+    Contract "A bicycle for $80"
+
+       0s  bob stops following the rules
+       0s  alice sends alice's promise to bob
+       1s  bob receives alice's promise
+      10s  alice times out
+      10s  alice sends alice's cancel-request to arbiter
+      11s  arbiter receives alice's cancel-request
+      11s  arbiter sends arbiter's cancellation to alice
+      12s  alice receives arbiter's cancellation
+      12s  alice sends alice's promise from exchange 2 and arbiter's cancellation to bob
+      13s  bob receives alice's promise from exchange 2 and arbiter's cancellation
+      13s  bob sends bob's promise to alice
+      13s  bob sends alice's promise and bob's promise to arbiter
+      13s  bob sends bob's promise from exchange 2 to alice
+      13s  link alice to arbiter fails
+      14s  alice receives bob's promise, and ignores it: it's from another exchange
+      14s  arbiter receives alice's promise and bob's promise
+      14s  arbiter sends arbiter's cancellation to bob
+      14s  alice receives bob's promise from exchange 2
+      14s  alice sends alice's signature from exchange 2 to bob
+      15s  bob receives arbiter's cancellation
+      15s  bob receives alice's signature from exchange 2
+      24s  alice times out
+      24s  alice sends alice's promise from exchange 2 and bob's promise from exchange 2 to arbiter
+      24s  the link loses alice's promise from exchange 2 and bob's promise from exchange 2
+
+    alice is honest, is still waiting, and holds:
+      alice's promise
+      alice's cancel-request
+      arbiter's cancellation
+      alice's promise from exchange 2
+      bob's promise from exchange 2
+      alice's signature from exchange 2
+
+    bob is cheating, and holds:
+      alice's promise
+      alice's promise from exchange 2
+      arbiter's cancellation
+      alice's signature from exchange 2
+      anything that bob cares to sign
+
+    arbiter has issued:
+      arbiter's cancellation
+
+    Only bob holds a binding contract on "A bicycle for $80" from exchange 2. alice will get it on reaching the arbiter.
+
+    """
 }
