@@ -36,36 +36,13 @@ fn ends_working(trace: [Line], link: Str) -> Bool {
   latest is none or latest?.deed == "{link} works"
 }
 
-// An honest party times out exactly when it's due to, and at no other time. The first `scripted`
-// lines came before the script ended, and after those a timeout is the party's last.
-pub fn check_timeouts(trace: [Line], name: Str, scripted: Int) {
-  var is_waiting = false, due: Int? = none, patience = 10
-  for index, line in trace {
-    expect line.time <= (due else line.time)
-    if line.actor != name { continue }
-    if line.deed == "stops following the rules" { return }
-    if line.deed == "times out" {
-      expect due == line.time
-      patience *= 2
-      due = if index < scripted { line.time + patience } else { none }
-      continue
-    }
+pub fn origin(exchange: Int) -> Text {
+  if exchange == 1 { "" } else { " from exchange {exchange}" }
+}
 
-    has_kept = line.deed.starts_with("receives") and not line.deed.contains("ignores")
-    has_opened = name == "alice"
-      and line.deed.contains("alice's promise")
-      and line.deed.contains("send")
-      and not line.deed.contains(" and ")
-    if has_kept or has_opened { is_waiting = line.deed.contains("'s promise") }
-    if has_kept or has_opened or line.deed == "restarts" {
-      patience = 10
-      due = if is_waiting { line.time + patience } else { none }
-    }
-
-    if line.deed.starts_with("crashes") { due = none }
-  }
-
-  expect due is none
+pub fn exchange_of(token: Str) -> Int {
+  number = token.cut_text(" from exchange ").1 else return 1
+  number.to_int() else panic("an exchange has a number")
 }
 
 // A node only sends another's token after receiving it, unless it's a cheater that's replaying

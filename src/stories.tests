@@ -2,11 +2,13 @@
 // what the proofs leave out: the timers, the links, the crashes and the wording.
 import random
 import ./audit
+import ./conduct
 import ./samples { bargain, bicycle, other_bicycle, whole_report }
 import ./simulation { Action, Fault, Link, Simulation }
 import ./tokens { Deal, Message, Node, Side, Token }
 import ./world { World }
 
+const agreed_text: Text = bicycle().text.value
 const nodes: List<Node> = [:party(:initiator), :party(:responder), :arbiter]
 
 // Times cluster around a message's delay and a party's patience, where the races are.
@@ -65,15 +67,19 @@ fn repair(edit simulation: Simulation, ending: Ending) {
 }
 
 // `scripted` is how many lines the trace had when the script ended.
-type Story { printed: Text, scripted: Int, ending: Ending }
+type Story { printed: Text, scripted: Int, ending: Ending, responder_text: Text }
 
-fn conclude(take simulation: Simulation, ending: Ending) -> Story {
+fn conclude(
+  take simulation: Simulation,
+  ending: Ending,
+  responder_text: Str = agreed_text,
+) -> Story {
   repair(edit simulation, ending)
   scripted = simulation.trace.size
   simulation.finish()
 
   // No deal has an empty text, so every token is printed with its own.
-  Story { printed: whole_report(simulation, ""), scripted, ending }
+  Story { printed: whole_report(simulation, ""), scripted, ending, responder_text }
 }
 
 // Plays one story, and gives it each ending.
@@ -87,7 +93,7 @@ fn stories(seed: u64, cheaters: [Side]) -> List<Story> {
     simulation.apply(any_action(edit rng, cheaters)) catch _ {}
   }
 
-  Ending.all.map(ending => conclude(simulation, ending))
+  Ending.all.map(ending => conclude(simulation, ending, responder_text))
 }
 
 // One party's paragraph of the report.
@@ -133,7 +139,16 @@ fn judge(story: Story) {
     expect Set.of(evidence) == audit.check_tokens(trace, party.name)
     expect party.heading.contains("is released")
       == (party.is_honest() and party.tokens.has("arbiter's cancellation"))
-    audit.check_timeouts(trace, party.name, story.scripted)
+    text = if party.name == "bob" { story.responder_text } else { agreed_text }
+    rules = conduct.Rules { name: party.name, text, resends: 0, attempts: 1 }
+    state = conduct.check_party(trace, rules, story.scripted)
+    expect party.heading.starts_with(
+      if state is some(words) {
+        "{party.name} is honest, {words},"
+      } else {
+        "{party.name} is cheating,"
+      }
+    )
     if story.ending == :rebooted { expect audit.can_reach_arbiter(trace, party.name) }
     if party.heading.contains("waiting") { expect not audit.can_reach_arbiter(trace, party.name) }
   }
