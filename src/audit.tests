@@ -46,8 +46,9 @@ pub fn exchange_of(token: Str) -> Int {
 }
 
 // A node only sends another's token after receiving it, unless it's a cheater that's replaying
-// another exchange. Returns the tokens that it should end up with, whatever crashes it had.
-pub fn check_tokens(trace: [Line], name: Str) -> Set<Text> {
+// an exchange that isn't the script's. Returns the tokens that it should end up with, whatever
+// crashes it had.
+pub fn check_tokens(trace: [Line], name: Str, attempts: Int) -> Set<Text> {
   var held = Set<Text>(), is_honest = true
   for line in trace.filter(line => line.actor == name) {
     if line.deed == "stops following the rules" { is_honest = false }
@@ -59,7 +60,8 @@ pub fn check_tokens(trace: [Line], name: Str) -> Set<Text> {
     for token in (message else continue).split_text(" and ") {
       is_own = token.starts_with("{name}'s ")
       if is_own and is_honest { held.add(token) }
-      expect is_own or held.has(token) or (not is_honest and token.contains("from exchange"))
+      is_replay = not is_honest and not (1 <= exchange_of(token) <= attempts)
+      expect is_own or held.has(token) or is_replay
     }
   }
 

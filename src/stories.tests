@@ -1,37 +1,50 @@
 // Plays generated stories, and judges each from its printed report, as a user would. This covers
 // what the proofs leave out: the timers, the links, the crashes and the wording.
 import random
-import ./audit
+import ./audit { exchange_of, origin }
 import ./conduct
-import ./samples { bargain, bicycle, other_bicycle, whole_report }
+import ./party { Settings }
+import ./samples { bargain, bicycle, whole_report }
 import ./simulation { Action, Fault, Link, Simulation }
 import ./tokens { Deal, Message, Node, Side, Token }
 import ./world { World }
 
 const agreed_text: Text = bicycle().text.value
 const nodes: List<Node> = [:party(:initiator), :party(:responder), :arbiter]
+const to_bob = Link { from: :party(:initiator), to: :party(:responder) }
+const to_alice = Link { from: :party(:responder), to: :party(:initiator) }
 
 // Times cluster around a message's delay and a party's patience, where the races are.
 fn any_time(edit rng: random.Rng) -> u32 { pick(edit rng, [u32(0), 1, 1, 1, 2, 8, 9, 10, 11, 30]) }
 
 fn pick<T: Copy>(edit rng: random.Rng, choices: [T]) -> T { choices[rng.below(choices.size)] }
 
-fn any_message(edit rng: random.Rng) -> Message {
+// Most are as agreed, but some have another text, or the next exchange's number.
+fn any_deal(edit rng: random.Rng, exchange: Int) -> Deal {
+  match rng.below(6) {
+    0 => Deal { ..bargain(), exchange }
+    1 => Deal { ..bicycle(), exchange: exchange + 1 }
+    else => Deal { ..bicycle(), exchange }
+  }
+}
+
+fn any_message(edit rng: random.Rng, attempts: Int) -> Message {
   side = pick(edit rng, Side.all)
-  deals: List<Deal> = [bicycle(), bicycle(), bicycle(), bicycle(), bargain(), other_bicycle()]
-  deal = pick(edit rng, deals)
-  other_deal = pick(edit rng, deals)
+  exchange = 1 + rng.below(attempts)
+  deal = any_deal(edit rng, exchange)
+  other_deal = any_deal(edit rng, exchange)
   messages: List<Message> = [
     :single(:promise(side, deal)),
     :single(:signature(side, deal)),
     :single(:cancel_request(side, deal.exchange)),
     :single(pick(edit rng, [Token.cancellation(deal.exchange), :completion(deal)])),
     :pair(:promise(side, deal), :promise(side.other(), other_deal)),
+    :pair(:promise(:initiator, deal), :cancellation(other_deal.exchange - 1)),
   ]
   pick(edit rng, messages)
 }
 
-fn any_action(edit rng: random.Rng, cheaters: [Side]) -> Action {
+fn any_action(edit rng: random.Rng, cheaters: [Side], attempts: Int) -> Action {
   from = pick(edit rng, nodes)
   to = pick(edit rng, nodes.filter(node => node != from))
   time = any_time(edit rng)
@@ -41,7 +54,7 @@ fn any_action(edit rng: random.Rng, cheaters: [Side]) -> Action {
     3..=7 if from is :party(side) and cheaters.has(side) => if rng.below(4) == 0 {
       :cheat(side)
     } else {
-      :send_by_hand(side, to, any_message(edit rng))
+      :send_by_hand(side, to, any_message(edit rng, attempts))
     }
     else => :wait(time)
   }
@@ -67,7 +80,13 @@ fn repair(edit simulation: Simulation, ending: Ending) {
 }
 
 // `scripted` is how many lines the trace had when the script ended.
-type Story { printed: Text, scripted: Int, ending: Ending, responder_text: Text }
+type Story {
+  printed: Text,
+  scripted: Int,
+  ending: Ending,
+  responder_text: Text,
+  settings: Settings,
+}
 
 fn conclude(
   take simulation: Simulation,
@@ -79,18 +98,32 @@ fn conclude(
   simulation.finish()
 
   // No deal has an empty text, so every token is printed with its own.
-  Story { printed: whole_report(simulation, ""), scripted, ending, responder_text }
+  Story {
+    printed: whole_report(simulation, ""),
+    scripted,
+    ending,
+    responder_text,
+    settings: simulation.world.settings,
+  }
 }
 
 // Plays one story, and gives it each ending.
-fn stories(seed: u64, cheaters: [Side]) -> List<Story> {
+fn stories(seed: u64, cheaters: [Side], settings: Settings = Settings {}) -> List<Story> {
   var rng = random.new(seed)
   responder_text = if rng.below(8) == 0 { bargain().text.value } else { bicycle().text.value }
-  var simulation = Simulation.new(World.new(bicycle().text.value, responder_text))
+  var simulation = Simulation.new(World.new(bicycle().text.value, responder_text, settings))
+
+  // Later exchanges are only reached if the first goes wrong.
+  if settings.attempts > 1 and rng.below(3) > 0 {
+    link = pick(edit rng, [to_bob, to_alice])
+    simulation.apply(:link(link, :cut))
+    simulation.apply(:wait(u32(rng.below(40))))
+    simulation.apply(:link(link, :mend))
+  }
 
   // An action that makes no sense just then, such as restarting a running node, is left out.
   for _ in 0..rng.below(60) {
-    simulation.apply(any_action(edit rng, cheaters)) catch _ {}
+    simulation.apply(any_action(edit rng, cheaters, settings.attempts)) catch _ {}
   }
 
   Ending.all.map(ending => conclude(simulation, ending, responder_text))
@@ -114,9 +147,10 @@ fn listed(lines: [Text]) -> List<Text> { copy lines[1..] }
 
 fn Holdings.is_honest(self) -> Bool { @heading.contains(" is honest,") }
 
-fn Holdings.shows_contract(self, text: Str) -> Bool {
-  @tokens.has("arbiter's completion on \"{text}\"") or ["alice", "bob"].all(name => {
-    @tokens.has("{name}'s signature on \"{text}\"")
+// `terms` is a text and an exchange, in the report's words.
+fn Holdings.shows_contract(self, terms: Str) -> Bool {
+  @tokens.has("arbiter's completion on {terms}") or ["alice", "bob"].all(name => {
+    @tokens.has("{name}'s signature on {terms}")
       or @tokens.has("anything that {name} cares to sign")
   })
 }
@@ -124,23 +158,26 @@ fn Holdings.shows_contract(self, text: Str) -> Bool {
 fn judge(story: Story) {
   printed = story.printed
   trace = audit.read_trace(printed)
-  lines = printed.lines()
+  attempts = story.settings.attempts
   rulings =
-    lines.filter(line => line.contains("arbiter sends") and not line.contains("from exchange"))
-  expect not (rulings.any(line => line.contains("cancellation"))
-    and rulings.any(line => line.contains("completion")))
+    printed.lines().filter_map(line => line.cut_text("arbiter sends ").1?.cut_text(" to ").0)
+  for exchange in 1..=attempts {
+    expect Set.of(rulings.filter(ruling => exchange_of(ruling) == exchange)).size <= 1
+  }
 
   audit.check_links(trace)
-  issued = audit.check_tokens(trace, "arbiter").filter(token => token.starts_with("arbiter's"))
+  issued =
+    audit.check_tokens(trace, "arbiter", attempts).filter(token => token.starts_with("arbiter's"))
   expect Set.of(listed(paragraph(printed, "arbiter has issued"))) == issued
   parties = [holdings(printed, "alice"), holdings(printed, "bob")]
   for party in parties {
     evidence = party.tokens.filter(token => not token.starts_with("anything"))
-    expect Set.of(evidence) == audit.check_tokens(trace, party.name)
+    expect Set.of(evidence) == audit.check_tokens(trace, party.name, attempts)
+    current = party.tokens.map(exchange_of).max() else 1
     expect party.heading.contains("is released")
-      == (party.is_honest() and party.tokens.has("arbiter's cancellation"))
+      == (party.is_honest() and party.tokens.has("arbiter's cancellation{origin(current)}"))
     text = if party.name == "bob" { story.responder_text } else { agreed_text }
-    rules = conduct.Rules { name: party.name, text, resends: 0, attempts: 1 }
+    rules = conduct.Rules { name: party.name, text, resends: story.settings.resends, attempts }
     state = conduct.check_party(trace, rules, story.scripted)
     expect party.heading.starts_with(
       if state is some(words) {
@@ -153,21 +190,26 @@ fn judge(story: Story) {
     if party.heading.contains("waiting") { expect not audit.can_reach_arbiter(trace, party.name) }
   }
 
-  var contracts = 0
-  for text in [bicycle().text.value, bargain().text.value] {
-    holders = parties.count(party => party.shows_contract(text))
-    expect printed.contains("Both hold a binding contract on \"{text}\"") == (holders == 2)
-    expect printed.contains(" holds a binding contract on \"{text}\"") == (holders == 1)
-    if holders == 0 { continue }
-    contracts += 1
-    for party in parties {
-      if not party.is_honest() { continue }
-      expect party.tokens.has("{party.name}'s promise on \"{text}\"")
-      if party.heading.contains("waiting") { continue }
-      expect party.shows_contract(text) and party.heading.contains("is bound")
+  var contracts = 0, fruitful = Set<Int>()
+  for exchange in 1..=attempts {
+    for text in [bicycle().text.value, bargain().text.value] {
+      terms = "\"{text}\"{origin(exchange)}"
+      holders = parties.count(party => party.shows_contract(terms))
+      expect printed.contains("Both hold a binding contract on {terms}.") == (holders == 2)
+      expect printed.contains(" holds a binding contract on {terms}.") == (holders == 1)
+      if holders > 0 or issued.has("arbiter's completion on {terms}") { fruitful.add(exchange) }
+      if holders == 0 { continue }
+      contracts += 1
+      for party in parties {
+        if not party.is_honest() { continue }
+        expect party.tokens.has("{party.name}'s promise on {terms}")
+        if party.heading.contains("waiting") { continue }
+        expect party.shows_contract(terms) and party.heading.contains("is bound")
+      }
     }
   }
 
+  if parties.any(party => party.is_honest()) { expect fruitful.size <= 1 }
   is_open = parties.any(party => party.heading.contains("waiting"))
   expect printed.ends_with(
     "Neither holds a binding contract{if is_open { " so far" } else { "" }}.\n"
@@ -211,8 +253,41 @@ test "the stories reach the cases that matter" {
   }
 }
 
-const to_bob = Link { from: :party(:initiator), to: :party(:responder) }
-const to_alice = Link { from: :party(:responder), to: :party(:initiator) }
+fn any_settings(seed: u64) -> Settings {
+  Settings { resends: Int(seed % 3), attempts: 1 + Int(seed / 3 % 4) }
+}
+
+test "so does every story with resends and attempts" (seed: u64) {
+  for cheaters in casts {
+    for story in stories(seed, cheaters, any_settings(seed)) { judge(story) }
+  }
+}
+
+test "the stories with resends and attempts reach the cases that matter" {
+  var all = ""
+  for seed in u64(0)..300 {
+    for cheaters in casts {
+      for story in stories(seed, cheaters, any_settings(seed)) {
+        judge(story)
+        all += story.printed
+      }
+    }
+  }
+
+  offer = "alice's promise on \"{agreed_text}\" from exchange 3 and arbiter's cancellation from exchange 2"
+  for phrase in [
+    "Both hold a binding contract on \"{agreed_text}\" from exchange 3.",
+    "from exchange 2. alice will get it on reaching the arbiter",
+    "from exchange 2. bob cheated",
+    "bob receives {offer}\n",
+    "bob receives {offer}, and ignores it: it isn't expected now",
+    "bob receives {offer}, and ignores it: it's on a different text",
+    "alice crashes before sending {offer}",
+    "alice can't forge arbiter's cancellation from exchange 2",
+  ] {
+    expect all.contains(phrase)
+  }
+}
 
 // Anything goes that can't make an answer late. A round trip takes at most 10s, of which
 // `to_bob_limit` is for the way to Bob, and a party that crashes is back before it misses anything.
@@ -233,21 +308,21 @@ fn any_harmless_actions(edit rng: random.Rng, to_bob_limit: u32) -> List<Action>
 
 fn expect_no_arbiter(story: Story) {
   trace = audit.read_trace(story.printed)
-  expect not trace.any(line => line.deed == "times out" or line.deed.contains("arbiter's"))
+  expect not trace.any(line => line.deed.contains("arbiter's"))
   expect not trace.any(line => line.deed.starts_with("sends") and line.deed.ends_with("arbiter"))
   expect story.printed.ends_with(
     "\narbiter has issued nothing.\n\nBoth hold a binding contract on \"A bicycle for $80\".\n"
   )
 }
 
-fn agreed() -> Simulation {
-  Simulation.new(World.new(bicycle().text.value, bicycle().text.value))
+fn agreed(settings: Settings = Settings {}) -> Simulation {
+  Simulation.new(World.new(agreed_text, agreed_text, settings))
 }
 
 test "the arbiter hears nothing of a story in which every answer comes in time" (seed: u64) {
   var rng = random.new(seed)
   for to_bob_limit in u32(0)..=10 {
-    var simulation = agreed()
+    var simulation = agreed(pick(edit rng, [Settings {}, any_settings(seed)]))
     simulation.apply(:link(to_bob, :delay(to_bob_limit)))
     simulation.apply(:link(to_alice, :delay(10 - to_bob_limit)))
     for _ in 0..rng.below(40) {
@@ -259,6 +334,7 @@ test "the arbiter hears nothing of a story in which every answer comes in time" 
     story = conclude(simulation, :untouched)
     judge(story)
     expect_no_arbiter(story)
+    expect not story.printed.contains("times out")
   }
 }
 
@@ -272,7 +348,40 @@ test "a party turns to the arbiter just if a round trip takes over 10s" {
   judge(story)
   if there + back <= 10 {
     expect_no_arbiter(story)
+    expect not story.printed.contains("times out")
   } else {
     expect story.printed.contains("arbiter receives")
   }
+}
+
+// Runs the clock a second at a time. The first messages between the parties are lost or not, as
+// `losses` says. A link is only cut for a second in which a trial shows that it's used.
+fn with_losses(take simulation: Simulation, losses: [Bool]) -> Simulation {
+  var used = 0
+  for second in 0..100 {
+    tick = Action.wait(if second == 0 { 0 } else { 1 })
+    var trial = copy simulation
+    trial.apply(tick)
+    for entry in trial.trace[simulation.trace.size..] {
+      :sent(sent) = entry.event else continue
+      if sent.from == :arbiter or sent.to == :arbiter { continue }
+      fault = if losses.get(used) == true { Fault.cut } else { :mend }
+      simulation.apply(:link(Link { from: sent.from, to: sent.to }, fault))
+      used += 1
+    }
+
+    simulation.apply(tick)
+  }
+
+  simulation
+}
+
+test "the arbiter hears nothing if no more messages are lost than there are resends" {
+  pattern = each(0..256)
+  losses = List.filled_by(8, index => (pattern >> index) % 2 == 1)
+  story =
+    conclude(with_losses(agreed(Settings { resends: losses.count(it => it) }), losses), :untouched)
+  judge(story)
+  expect story.printed.contains("the link loses") == (pattern % 16 != 0)
+  expect_no_arbiter(story)
 }
