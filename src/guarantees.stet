@@ -1,6 +1,7 @@
 // What the protocol promises its users. Each claim is about any World at all, so it holds after
 // every sequence of delays, losses, crashes and lies. Nothing here is called by the command.
-import ./party { Settings }
+import ./arbiter { is_request }
+import ./party { Settings, is_about }
 import ./terms {
   can_show, carries, has_contract, has_promised, is_entitled, is_honest, is_own, is_settled,
   is_waiting, player,
@@ -30,6 +31,51 @@ pub proof fn bound_only_as_promised(world: World, honest: Side, holder: Side, de
   claim if player(world, honest) is :honest(party) {
     party.deal == deal and party.evidence.has(:promise(honest, deal))
   }
+
+  contracts_have_roots(world, honest, holder, deal)
+  only_current_deal_binds(world, honest, deal)
+}
+
+// Whether an honest party has signed this deal, or the arbiter has completed it.
+spec fn is_exposed(world: World, honest: Side, deal: Deal) -> Bool {
+  is_own(world, deal.exchange)
+    and (can_show(world, honest, :signature(honest, deal))
+      or world.arbiter.rulings.get(deal.exchange) == :completion(deal))
+}
+
+proof fn contracts_have_roots(world: World, honest: Side, holder: Side, deal: Deal) {
+  require has_contract(world, holder, deal)
+
+  claim if is_honest(world, honest) { is_exposed(world, honest, deal) }
+}
+
+proof fn only_current_deal_binds(world: World, honest: Side, deal: Deal) {
+  claim if player(world, honest) is :honest(party) and is_exposed(world, honest, deal) {
+    party.deal == deal and party.evidence.has(:promise(honest, deal))
+  }
+
+  :honest(party) = player(world, honest) else return
+  if not is_exposed(world, honest, deal) { return }
+  ruling = world.arbiter.rulings.get(deal.exchange)
+  prove if party.evidence.has(:cancellation(deal.exchange)) {
+    ruling == :cancellation(deal.exchange)
+  }
+
+  if ruling == :completion(deal) {
+    prove world.is_grounded(:completion(deal))
+    prove party.evidence.has(:promise(honest, deal))
+    prove is_about(:promise(honest, deal), party.deal)
+    prove deal.exchange == party.deal.exchange
+  } else {
+    prove is_about(:signature(honest, deal), party.deal)
+    prove if ruling == :cancellation(deal.exchange) {
+      world.is_grounded(:cancellation(deal.exchange))
+    }
+
+    prove deal.exchange == party.deal.exchange
+  }
+
+  prove party.deal == deal
 }
 
 // An exchange never yields a contract once an honest party has been told that it's off. It keeps
@@ -38,6 +84,8 @@ pub proof fn safe_to_walk_away(world: World, honest: Side, holder: Side, deal: D
   require is_honest(world, honest) and can_show(world, honest, :cancellation(deal.exchange))
 
   claim not has_contract(world, holder, deal)
+
+  if has_contract(world, holder, deal) { bound_only_as_promised(world, honest, holder, deal) }
 }
 
 // Nobody shows or sends another's token without having been given it. That it was sent to someone
@@ -191,9 +239,14 @@ fn reach_arbiter(
   claim is_settled(world, honest, deal)
 
   answer = ask(edit world, honest, deal, on_the_way) else return
+  spec answered = world
   interfere(edit world, honest, on_the_way_back)
+  proof later_still(old world, answered, world, honest)
+  proof keeps_its_standing(old world, world, honest, deal)
+  proof keeps_its_standing(answered, world, honest, deal)
   spec arriving = world
   _ = world.deliver(answer)
+  proof keeps_its_standing(arriving, world, honest, deal)
   proof later_still(old world, arriving, world, honest)
 }
 
@@ -209,13 +262,49 @@ fn ask(edit world: World, honest: Side, deal: Deal, on_the_way: [Step]) -> Envel
       and answer.message is :single(ruling)
       and world.arbiter.rulings.get(deal.exchange) == ruling)
 
-  var request = try world.time_out(honest)
-  while request.to != :arbiter { request = try world.time_out(honest) }
+  request = try run_out_of_patience(edit world, honest, deal)
   spec asked = world
   interfere(edit world, honest, on_the_way)
   proof later_still(old world, asked, world, honest)
+  spec arriving = world
   answer = world.deliver(request).reply
+  proof later_still(old world, arriving, world, honest)
   answer
+}
+
+// Times out until the party's resends are spent, and returns its request to the arbiter.
+fn run_out_of_patience(edit world: World, honest: Side, deal: Deal) -> Envelope? {
+  proved require has_promised(world, honest, deal)
+
+  claim terminates
+  claim is_later(world, old world, honest)
+  claim if result is some(request) {
+    world.sent.has(request)
+      and request.from == :party(honest)
+      and request.to == :arbiter
+      and is_request(request.message, deal.exchange)
+  } else {
+    is_settled(world, honest, deal)
+  }
+
+  loop {
+    invariant is_later(world, old world, honest)
+    invariant has_promised(world, honest, deal)
+    decreases resends_left(world, honest)
+
+    proof keeps_its_standing(old world, world, honest, deal)
+    :honest(party) = world.player(honest) else return none
+    if party.deal != deal { return none }
+    spec before = world
+    sent = try world.time_out(honest)
+    proof later_still(old world, before, world, honest)
+    proof keeps_its_standing(old world, world, honest, deal)
+    if sent.to == :arbiter { return sent }
+  }
+}
+
+spec fn resends_left(world: World, side: Side) -> Int {
+  if player(world, side) is :honest(party) { party.resends_left } else { 0 }
 }
 
 // Anything that can happen in a world.
@@ -255,4 +344,19 @@ proof fn later_still(first: World, second: World, third: World, honest: Side) {
   require is_later(second, first, honest) and is_later(third, second, honest)
 
   claim is_later(third, first, honest)
+}
+
+// A party stays in an exchange that it has promised in until that's settled, which is for good.
+proof fn keeps_its_standing(earlier: World, world: World, honest: Side, deal: Deal) {
+  require is_later(world, earlier, honest)
+
+  claim if has_promised(earlier, honest, deal) {
+    has_promised(world, honest, deal)
+      and player(world, honest) is :honest(party)
+      and (party.deal == deal or is_settled(world, honest, deal))
+  }
+
+  claim if is_honest(earlier, honest) and is_settled(earlier, honest, deal) {
+    is_settled(world, honest, deal)
+  }
 }
