@@ -3,8 +3,8 @@
 import ./arbiter { is_request }
 import ./party { Settings, is_about }
 import ./terms {
-  can_show, carries, has_contract, has_promised, is_entitled, is_honest, is_own, is_settled,
-  is_waiting, player,
+  can_show, carries, has_contract, has_promised, is_concluded, is_entitled, is_honest, is_own,
+  is_settled, is_waiting, player,
 }
 import ./tokens { Deal, Envelope, Message, Node, Side, Token }
 import ./world { World }
@@ -106,6 +106,26 @@ pub proof fn contracts_last(earlier: World, world: World, holder: Side, deal: De
   require world.follows(earlier) and has_contract(earlier, holder, deal)
 
   claim has_contract(world, holder, deal)
+}
+
+// An honest party is never bound twice. Contracts and rulings last, so this covers a whole run.
+pub proof fn never_bound_twice(world: World, honest: Side, one: Deal, other: Deal) {
+  require is_honest(world, honest) and is_concluded(world, one) and is_concluded(world, other)
+
+  claim one == other
+
+  only_current_deal_concludes(world, honest, one)
+  only_current_deal_concludes(world, honest, other)
+}
+
+proof fn only_current_deal_concludes(world: World, honest: Side, deal: Deal) {
+  require is_concluded(world, deal)
+
+  claim if player(world, honest) is :honest(party) { party.deal == deal }
+
+  if has_contract(world, :initiator, deal) { contracts_have_roots(world, honest, :initiator, deal) }
+  if has_contract(world, :responder, deal) { contracts_have_roots(world, honest, :responder, deal) }
+  only_current_deal_binds(world, honest, deal)
 }
 
 // An honest party never stops waiting without a contract that someone else holds.

@@ -47,6 +47,9 @@ fn simulate_script(parsed: Script) -> Simulation {
     }
   }
 
+  // The exchanges that the guarantees cover are the ones that the script asked for.
+  claim if succeeds { result.world.settings == parsed.settings }
+
   // An honest side that can reach the arbiter isn't left waiting, or without the other's contract.
   claim if succeeds {
     every side: Side {
@@ -58,6 +61,7 @@ fn simulate_script(parsed: Script) -> Simulation {
   var simulation = Simulation.new(world)
   for step in parsed.steps {
     invariant simulation.has_timers()  // `finish` relies on this to leave nobody waiting.
+    invariant simulation.world.settings == parsed.settings
     invariant every side: Side {
       if terms.player(simulation.world, side) is :honest(party) {
         party.deal.text.value == parsed.text_for(side)

@@ -65,6 +65,14 @@ pub spec fn has_contract(world: World, side: Side, deal: Deal) -> Bool {
       or can_show(world, side, :completion(deal)))
 }
 
+// Whether anyone holds this contract, or the arbiter has completed it, even if nobody was told.
+pub spec fn is_concluded(world: World, deal: Deal) -> Bool {
+  has_contract(world, :initiator, deal)
+    or has_contract(world, :responder, deal)
+    or (is_own(world, deal.exchange)
+      and world.arbiter.rulings.get(deal.exchange) == :completion(deal))
+}
+
 // Whether a side is honest, and has promised this deal.
 pub spec fn has_promised(world: World, side: Side, deal: Deal) -> Bool {
   player(world, side) is :honest(party) and party.evidence.has(:promise(side, deal))
