@@ -1,7 +1,9 @@
 // What the protocol promises its users. Each claim is about any World at all, so it holds after
 // every sequence of delays, losses, crashes and lies. Nothing here is called by the command.
+part progress
+
 import ./arbiter { is_request }
-import ./party { Settings, is_about }
+import ./party { Settings, Stage, is_about }
 import ./terms {
   can_show, carries, has_contract, has_promised, is_concluded, is_entitled, is_honest, is_own,
   is_settled, is_waiting, player,
@@ -217,31 +219,6 @@ pub fn is_timely(
   claim is_honest(world, honest) and is_settled(world, honest, deal)
 
   reach_arbiter(edit world, honest, deal, on_the_way, on_the_way_back)
-}
-
-// If they agree on the text and four messages arrive in time, both hold the contract. So the claims
-// above aren't met by never signing anything.
-pub fn works_without_arbiter(text: Text, settings: Settings) -> Bool {
-  claim result
-
-  var world = World.new(text, text, settings)
-  deal = Deal.new(1, text)
-  first = world.start() else return false
-  prove first.to == :party(:responder) and first.message == :single(:promise(:initiator, deal))
-  prove world.stage(:initiator) == :offered and world.stage(:responder) == :idle
-  second = world.deliver(first).reply else return false
-  prove second.to == :party(:initiator) and second.message == :single(:promise(:responder, deal))
-  prove world.stage(:initiator) == :offered and world.stage(:responder) == :committed
-  third = world.deliver(second).reply else return false
-  prove third.to == :party(:responder) and third.message == :single(:signature(:initiator, deal))
-  prove world.stage(:initiator) == :committed and world.stage(:responder) == :committed
-  fourth = world.deliver(third).reply else return false
-  prove fourth.to == :party(:initiator) and fourth.message == :single(:signature(:responder, deal))
-  prove world.stage(:initiator) == :committed and world.stage(:responder) == :bound
-  world.deliver(fourth).reply is none
-    and [first, second, third, fourth].all(envelope => envelope.to != :arbiter)
-    and world.has_contract(:initiator, deal)
-    and world.has_contract(:responder, deal)
 }
 
 // What it means to reach the arbiter: one request gets there, and its answer gets back. Anything at

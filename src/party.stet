@@ -8,6 +8,7 @@
 // A party that has waited too long resends its latest message, and when it has no resends left it
 // turns to the arbiter. If that cancels the exchange and attempts remain, the initiator opens the
 // next with an offer: its new promise, and the cancellation to show that the last one is off.
+import ./terms
 import ./tokens { Deal, Envelope, Message, Side, Token, binds, first_exchange }
 
 pub const max_resends = 100
@@ -85,12 +86,14 @@ pub spec fn is_in_order(side: Side, deal: Deal, evidence: Set<Token>) -> Bool {
   has_asked_to_cancel = evidence.has(:cancel_request(side, deal.exchange))
 
   (if has_signed { has_promised and has_other_promise })
+    and (if evidence.has(:signature(side.other(), deal)) { has_signed })
     and (if evidence.has(:cancellation(deal.exchange)) {
       has_promised and not binds(deal, token => evidence.has(token))
     })
     and match side {
-      // It never both signs and asks to cancel.
-      :initiator => if has_asked_to_cancel { has_promised and not has_other_promise }
+      // It signs as soon as it has both promises, and never both signs and asks to cancel.
+      :initiator => has_signed == has_other_promise
+        and if has_asked_to_cancel { has_promised and not has_other_promise }
       // It never asks to cancel, and only signs once that gives it the contract.
       :responder => not has_asked_to_cancel
         and has_promised == has_other_promise
@@ -136,6 +139,59 @@ pub fn Party.receive(edit self, message: Message) -> Reaction {
   // No message makes it call the arbiter. Only a timeout does.
   claim if result is :kept(some(reply)) { reply.to != :arbiter }
 
+  // It only sends what it has saved, and saves nothing of another's that wasn't in the message.
+  claim if result is :kept(some(reply)) {
+    reply.from == :party(@side) and match reply.message {
+      :single(token) => @evidence.has(token)
+      :pair(first, second) => @evidence.has(first) and @evidence.has(second)
+    }
+  }
+
+  claim every token in @evidence {
+    (old @evidence).has(token) or token.author() == :party(@side) or terms.carries(message, token)
+  }
+
+  claim if result is :ignored(_) { identical(self, old self) }
+
+  // It answers the other's promise, and then its signature, as the four messages go.
+  claim if @side == :initiator
+      and (old self).stage() == :offered
+      and message == :single(:promise(:responder, old @deal)) {
+    @deal == old @deal
+      and @stage() == :committed
+      and answers(result, :responder, :signature(:initiator, @deal))
+  }
+
+  claim if (old self).stage() == :committed
+      and message == :single(:signature(@side.other(), old @deal)) {
+    @deal == old @deal
+      and @stage() == :bound
+      and if @side == :responder {
+        answers(result, :initiator, :signature(:responder, @deal))
+      } else {
+        result == :kept(none)
+      }
+  }
+
+  // It takes any ruling that it's waiting for.
+  claim if (old self).stage().is_waiting
+      and message is :single(ruling)
+      and (ruling == :cancellation((old @deal).exchange) or ruling == :completion(old @deal)) {
+    @evidence.has(ruling)
+  }
+
+  // An initiator that has attempts left answers a cancellation with an offer.
+  claim if @side == :initiator
+      and (old self).stage().is_waiting
+      and (old @deal).exchange < @settings.attempts
+      and message == :single(:cancellation((old @deal).exchange)) {
+    @deal.exchange == (old @deal).exchange + 1
+      and @stage() == :offered
+      and result is :kept(some(offer))
+      and offer.to == :party(:responder)
+      and offer.message == :pair(:promise(:initiator, @deal), :cancellation((old @deal).exchange))
+  }
+
   match message {
     :single(token) => @receive_token(token)
     :pair(:promise(:initiator, offered), :cancellation(canceled))
@@ -144,6 +200,10 @@ pub fn Party.receive(edit self, message: Message) -> Reaction {
         and offered.exchange == canceled + 1 => @receive_offer(offered, canceled)
     :pair(_, _) => :ignored(:unexpected)
   }
+}
+
+pub spec fn answers(reaction: Reaction, to: Side, token: Token) -> Bool {
+  reaction is :kept(some(reply)) and reply.to == :party(to) and reply.message == :single(token)
 }
 
 fn Party.receive_token(edit self, token: Token) -> Reaction {
@@ -166,6 +226,12 @@ fn Party.receive_offer(edit self, offered: Deal, canceled: Int) -> Reaction {
   proved require @side == :responder
     and @settings.has_next(canceled)
     and offered.exchange == canceled + 1
+
+  claim if result is :kept(_) {
+    @deal == offered
+      and @stage() == :committed
+      and answers(result, :initiator, :promise(:responder, offered))
+  }
 
   if offered.text != @deal.text { return :ignored(:other_text) }
   stage = @stage()

@@ -214,6 +214,14 @@ pub fn World.deliver(edit self, envelope: Envelope) -> Delivery {
     }
   }
 
+  // A party only changes by keeping a message that's addressed to it.
+  claim every side: Side {
+    (envelope.to == :party(side) and result.effect == :kept)
+      or identical(@player(side), (old self).player(side))
+  }
+
+  claim if result.reply is some(reply) { @sent.has(reply) }
+
   // The arbiter answers a request with its ruling, and that ruling ends an honest party's wait.
   claim every exchange: Int {
     if envelope.to == :arbiter and is_request(envelope.message, exchange) {
@@ -234,13 +242,62 @@ pub fn World.deliver(edit self, envelope: Envelope) -> Delivery {
   }
 
   @given = proof_only(with_delivery(@given, envelope))
-  delivery = match envelope.to {
-    :party(side) => @seat(side).receive(envelope.message)
-    :arbiter => consult(edit @arbiter, envelope)
+  match envelope.to {
+    :party(side) => @hand_over(side, envelope)
+    :arbiter => @consult(envelope)
+  }
+}
+
+spec fn World.has_reached(self, node: Node, message: Message) -> Bool {
+  match message {
+    :single(token) => @given.has((node, token))
+    :pair(first, second) => @given.has((node, first)) and @given.has((node, second))
+  }
+}
+
+fn World.hand_over(edit self, side: Side, envelope: Envelope) -> Delivery {
+  proved require @sent.has(envelope) and @has_reached(:party(side), envelope.message)
+
+  claim if (old self).player(side) is :honest(before)
+      and before.stage() != :idle
+      and envelope.message is :single(ruling)
+      and @arbiter.rulings.get(before.deal.exchange) == ruling {
+    terms.is_settled(self, side, before.deal)
+  }
+
+  prove @is_genuine_message(envelope.message)
+  prove if @player(side) is :honest(party)
+      and @arbiter.rulings.get(party.deal.exchange) is some(ruling) {
+    @is_grounded(ruling)
+      and (ruling == :cancellation(party.deal.exchange) or ruling == :completion(party.deal))
+  }
+
+  delivery = @seat(side).receive(envelope.message)
+  prove every token in @initiator.evidence() {
+    (old self).is_genuine(token) or token.author() == :party(:initiator)
+  }
+
+  prove every token in @responder.evidence() {
+    (old self).is_genuine(token) or token.author() == :party(:responder)
   }
 
   _ = post(edit @sent, delivery.reply)
   delivery
+}
+
+fn World.consult(edit self, request: Envelope) -> Delivery {
+  proved require @sent.has(request)
+    and request.to == :arbiter
+    and @has_reached(:arbiter, request.message)
+
+  match @arbiter.answer(request.message) {
+    :ruling(ruling) => {
+      reply = Envelope { from: :arbiter, to: request.from, message: :single(ruling) }
+      @sent.add(reply)
+      Delivery { effect: :ruled, reply }
+    }
+    :refused(refusal) => Delivery { effect: :refused(refusal) }
+  }
 }
 
 // From now on, this side does only what `send_by_hand` tells it to.
@@ -266,6 +323,13 @@ pub fn World.send_by_hand(edit self, side: Side, to: Node, message: Message) -> 
 }
 
 fn Player.receive(edit self, message: Message) -> Delivery {
+  claim every token in (old self).evidence() { @evidence().has(token) }
+  claim every token in @evidence() {
+    (old self).evidence().has(token)
+      or terms.carries(message, token)
+      or (self is :honest(party) and token.author() == :party(party.side))
+  }
+
   match edit self {
     :honest(party) => match party.receive(message) {
       :kept(reply) => Delivery { effect: :kept, reply }
@@ -275,16 +339,6 @@ fn Player.receive(edit self, message: Message) -> Delivery {
       received.extend(message.tokens())
       Delivery { effect: :kept }
     }
-  }
-}
-
-fn consult(edit arbiter: Arbiter, request: Envelope) -> Delivery {
-  match arbiter.answer(request.message) {
-    :ruling(ruling) => Delivery {
-      effect: :ruled,
-      reply: Envelope { from: :arbiter, to: request.from, message: :single(ruling) },
-    }
-    :refused(refusal) => Delivery { effect: :refused(refusal) }
   }
 }
 
