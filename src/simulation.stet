@@ -166,7 +166,8 @@ pub fn Simulation.apply(edit self, action: Action) {
 }
 
 // Runs until nothing more can happen. No fault will be mended from here on, so each party asks the
-// arbiter at most once more: a second request could only fare the same.
+// arbiter at most once more in each exchange: a second request could only fare the same. Resends
+// and attempts go on, since they run out.
 pub fn Simulation.finish(edit self) {
   // Nobody who can reach the arbiter is left waiting.
   claim if (old self).has_timers() {

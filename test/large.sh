@@ -23,3 +23,9 @@ awk 'BEGIN {
   print "arbiter restarts"
 }' | "$PROGRAM" > out
 test "$(tail -n 1 out)" = 'Neither holds a binding contract.'
+
+# Every resend of every attempt is used after the last line, and then the run ends.
+printf 'contract "a deal"\nresends 100\nattempts 100\nlink bob to alice fails\n' | "$PROGRAM" > out
+test "$(grep -c "alice sends alice's promise" out)" = 10100
+test "$(grep -c "alice sends alice's cancel-request" out)" = 100
+test "$(tail -n 1 out)" = 'Neither holds a binding contract.'
