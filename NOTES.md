@@ -31,6 +31,7 @@ Rules 1 to 6 hold in every one of the script's exchanges.
   number to its parties, as a real arbiter would have to.
 - Scripts have no size limit. The time grows as a text's size times the number of messages, to about
   6s for 400 KB and 16,000 messages. The report grows that way too, if that text isn't the contract's.
+  With both settings at 100, one failed link makes 20,000 messages, and 400 KB then takes about 25s.
 - Texts are compared byte for byte, once their escapes have been read. A text with half of a surrogate
   pair, such as a lone `\ud83d`, is a mistake in the script.
 - The report quotes a text as a script would, with control characters and direction marks escaped.

@@ -27,6 +27,34 @@ request decides the exchange, and every later one gets the same ruling.
 A **binding contract** is both signatures on one text, or the arbiter's completion. Promises alone
 never bind. Tokens stand in for signed statements, so there's no cryptography.
 
+## Trying again
+Two settings help willing parties through a bad network.
+
+**`resends N`** lets an honest party resend each of its messages to the other N times. When it times
+out, it resends its latest message and waits another 10s, and only turns to the arbiter when it has no
+resends left. Once Bob has signed he never times out, so he resends his signature whenever Alice's is
+repeated. The count is saved: a restart doesn't refill it, and a resend that a crash stops is spent.
+
+**`attempts N`** makes exchanges 1 to N the script's own, each with its own ruling. When Alice takes the
+cancellation of any but the last, she sends Bob an **offer**: her promise from the next exchange, and
+then that cancellation. Bob takes it if it's on his text, it opens a later exchange than his, he isn't
+bound and, if he's waiting, it cancels his own exchange. The new exchange goes on like the first, with
+fresh resends and timers. A party keeps its earlier evidence, but ignores a single token that isn't of
+its current exchange, and that exchange decides whether it's waiting, bound or released.
+
+```
+contract "Alice sells Bob her bicycle for $80"
+resends 1
+attempts 2
+link alice to bob fails
+wait 25s
+link alice to bob works
+```
+Alice's promise is lost at 0s and again at 10s, so she cancels. Her offer is lost at 22s, but she
+resends it at 32s, and the report ends with:
+
+    Both hold a binding contract on "Alice sells Bob her bicycle for $80" from exchange 2.
+
 ## Scripts
 ```
 # Bob takes Alice's signature, and never sends his own.
@@ -36,7 +64,8 @@ bob cheats
 ```
 Lines take effect in order, and only `wait` moves the clock. Alice starts at 0s, as soon as the clock
 runs. A message takes 1s, and a party times out after 10s. After the last line, the run goes on until
-nothing more can happen. There are more scripts in examples/.
+nothing more can happen: the parties use their resends and attempts, and each asks the arbiter at most
+once more in each exchange. There are more scripts in examples/.
 
 A PARTY is `alice` or `bob`, and a NODE is one of those or `arbiter`. A link goes one way.
 
@@ -44,6 +73,8 @@ A PARTY is `alice` or `bob`, and a NODE is one of those or `arbiter`. A link goe
 |-|-|
 | `contract "TEXT"` | Gives the contract, escaped as in JSON. This comes first. |
 | `PARTY reads "TEXT"` | Gives that party a different copy. This comes next, if at all. |
+| `resends N` | From 0, the default, to 100. This comes once, after any `reads` and before the lines below. |
+| `attempts N` | From 1, the default, to 100. This comes once too, just before or after any `resends`. |
 | `wait 5s` | Runs the clock, up to and including that moment. |
 | `link NODE to NODE takes 5s` | Delays later messages. |
 | `link NODE to NODE fails` | Loses later messages. |
@@ -54,41 +85,47 @@ A PARTY is `alice` or `bob`, and a NODE is one of those or `arbiter`. A link goe
 | `NODE restarts` | It carries on from what it had saved. |
 | `PARTY cheats` | From now on it keeps all that it receives, and sends only what the script says. |
 | `PARTY sends TOKEN to NODE` | A cheater sends a token of its own, or one that it has received. |
-| `PARTY sends TOKEN and TOKEN to NODE` | The same for two. Both promises make a request to complete. |
+| `PARTY sends TOKEN and TOKEN to NODE` | The same for two. That can make a request to complete, or an offer. |
 
 A TOKEN is `PARTY's promise`, `PARTY's signature`, `PARTY's cancel-request`, `arbiter's completion` or
 `arbiter's cancellation`. Add `on "TEXT"` to a promise, a signature or a completion to lie about the
-text. End a token with `from exchange 7` to replay one from another exchange: the script's own is
-number 1, and a cheater is assumed to hold every token of all the others.
+text. End a token with `from exchange 7` if it isn't from exchange 1. The script's own exchanges are 1
+to `attempts`, and a cheater is assumed to hold every token of all the others.
 
 ## What's proved
 The rules are numbered as in NOTES.md. src/terms.stet says what it is to hold a token, to hold a
 contract and to be waiting. Those definitions call none of the program's code, which is proved to
 agree with them.
 
-**Of the protocol,** for any texts, whatever a cheater sends, whenever parties time out, and however
-messages are delayed, lost or repeated (src/guarantees.stet, src/world.stet):
+**Of the protocol,** in each of the script's exchanges, for any texts and settings, whatever a cheater
+sends, whenever parties time out, and however messages are delayed, lost or repeated
+(src/guarantees.stet, src/progress.stet, src/world.stet):
 
-- The arbiter never changes a ruling. A cancellation and a completion of the exchange are never both
+- The arbiter never changes a ruling. A cancellation and a completion of one exchange are never both
   held, or both sent. (1)
 - If either side holds a binding contract, an honest side holds it too once one of its requests has
   reached the arbiter and the answer has come back. Anything may happen while those are on their
   way. (2)
 - The arbiter refuses promises over different texts. If a side is honest, nobody holds a contract on
   any text but the one that it promised. (3)
-- That round trip to the arbiter ends any honest side's wait, with a contract or a cancellation. Once
-  an honest side holds a cancellation, nobody holds or gets a contract in that exchange. (4)
+- Each timeout of a waiting party spends a resend, or asks the arbiter if none is left. That round trip
+  ends its wait in that exchange, with a contract or a cancellation. Once an honest side holds a
+  cancellation, nobody holds or gets a contract in that exchange. (4)
 - Nobody holds or sends another's token unless it has been delivered to them, and the arbiter only
   rules on tokens that have been delivered to it. The one exception is that a cheater is handed all
-  the tokens of other exchanges. A cheater can send anything that it holds. (5)
+  the tokens of exchanges that aren't the script's. A cheater can send anything that it holds. (5)
 - It takes a timeout or a cheater to send the arbiter anything. If both are honest and have the same
-  text, four messages that arrive in time bind both. (6)
+  text, four messages that arrive in time bind both. So do the four that follow Alice's taking a
+  cancellation, if an attempt is left and Bob isn't still waiting in an earlier exchange than hers. (6)
+- If a side is honest, there's at most one contract, counting all that anyone holds and all that the
+  arbiter has completed in any of the script's exchanges. (7)
 
 **Of the run that the command reports,** for any script that can be played (src/simulation.stet,
 src/main.stet):
 
 - No step loses a ruling or a token. A crash, a restart or a change to a link leaves what every node
-  has saved exactly as it was. (1)
+  has saved exactly as it was, including its count of resends. (1)
+- The settings in force are the script's.
 - The network never invents or alters a message. (5)
 - A side is honest unless a line makes it cheat. If it's honest, nobody holds a contract on any text
   but the one that the script gave it. (3)
@@ -104,13 +141,16 @@ exchange or comes to an end, or that the program never panics.
 
 ## What's only tested or checked
 - Tested by generated stories, which are judged from their printed reports (src/stories.tests,
-  src/audit.tests):
-  - Each party times out exactly when it should, and every run ends.
+  src/audit.tests, src/conduct.tests):
+  - An honest party times out, resends, answers and ignores exactly when it should, and every run
+    ends. So the number of resends, and exactly which offers Bob ignores, are only tested.
   - Links delay, lose and repeat messages as the trace says, and a node that's down neither receives
     nor sends.
   - The arbiter hears nothing, and both are bound, if both are honest, have the same text and get
     every answer within 10s. So the timing in rule 6 is only tested.
   - The evidence, the rulings and the outcome in the report match its trace.
+- Tested on every pattern of losses among the first eight messages: the arbiter hears nothing if no
+  more are lost than there are resends.
 - Tested on generated texts: a text is read exactly as it's spelled or else refused, so different
   texts stay different, and every text in a report can be read back exactly. The proofs of rule 3
   begin with the texts that were read.
@@ -122,5 +162,5 @@ exchange or comes to an end, or that the program never panics.
 ## The code
 src/party.stet and src/arbiter.stet have the nodes' rules, over the tokens in src/tokens.stet.
 src/world.stet joins them, and adds cheaters. src/simulation.stet adds time and faults.
-src/script.stet and src/report.stet are the command's input and output. src/terms.stet and
-src/guarantees.stet are only for the proofs.
+src/script.stet and src/report.stet are the command's input and output. src/terms.stet,
+src/guarantees.stet and src/progress.stet are only for the proofs.
