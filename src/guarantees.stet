@@ -125,6 +125,7 @@ proof fn only_current_deal_concludes(world: World, honest: Side, deal: Deal) {
 
   claim if player(world, honest) is :honest(party) { party.deal == deal }
 
+  // Whoever holds the contract, the honest side signed it or the arbiter completed it.
   if has_contract(world, :initiator, deal) { contracts_have_roots(world, honest, :initiator, deal) }
   if has_contract(world, :responder, deal) { contracts_have_roots(world, honest, :responder, deal) }
   only_current_deal_binds(world, honest, deal)
@@ -260,9 +261,7 @@ fn ask(edit world: World, honest: Side, deal: Deal, on_the_way: [Step]) -> Envel
       and world.arbiter.rulings.get(deal.exchange) == ruling)
 
   request = try run_out_of_patience(edit world, honest, deal)
-  spec asked = world
   interfere(edit world, honest, on_the_way)
-  proof later_still(old world, asked, world, honest)
   spec arriving = world
   answer = world.deliver(request).reply
   proof later_still(old world, arriving, world, honest)
@@ -285,7 +284,6 @@ fn run_out_of_patience(edit world: World, honest: Side, deal: Deal) -> Envelope?
   }
 
   loop {
-    invariant is_later(world, old world, honest)
     invariant has_promised(world, honest, deal)
     decreases resends_left(world, honest)
 
@@ -295,7 +293,6 @@ fn run_out_of_patience(edit world: World, honest: Side, deal: Deal) -> Envelope?
     spec before = world
     sent = try world.time_out(honest)
     proof later_still(old world, before, world, honest)
-    proof keeps_its_standing(old world, world, honest, deal)
     if sent.to == :arbiter { return sent }
   }
 }

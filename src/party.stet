@@ -192,6 +192,13 @@ pub fn Party.receive(edit self, message: Message) -> Reaction {
       and offer.message == :pair(:promise(:initiator, @deal), :cancellation((old @deal).exchange))
   }
 
+  // A responder that takes an offer moves to its exchange, and answers with its promise.
+  claim if message is :pair(:promise(_, offered), _) and result is :kept(_) {
+    @deal == offered
+      and @stage() == :committed
+      and answers(result, :initiator, :promise(:responder, offered))
+  }
+
   match message {
     :single(token) => @receive_token(token)
     :pair(:promise(:initiator, offered), :cancellation(canceled))
@@ -226,12 +233,6 @@ fn Party.receive_offer(edit self, offered: Deal, canceled: Int) -> Reaction {
   proved require @side == :responder
     and @settings.has_next(canceled)
     and offered.exchange == canceled + 1
-
-  claim if result is :kept(_) {
-    @deal == offered
-      and @stage() == :committed
-      and answers(result, :initiator, :promise(:responder, offered))
-  }
 
   if offered.text != @deal.text { return :ignored(:other_text) }
   stage = @stage()

@@ -65,12 +65,8 @@ proof fn responder_is_free(world: World) {
   }
 
   if bob.stage() == :bound {
-    prove has_contract(world, :responder, bob.deal)
     contracts_have_roots(world, :initiator, :responder, bob.deal)
     only_current_deal_binds(world, :initiator, bob.deal)
-    prove if world.arbiter.rulings.get(alice.deal.exchange) == :cancellation(alice.deal.exchange) {
-      world.is_grounded(:cancellation(alice.deal.exchange))
-    }
   }
 }
 
