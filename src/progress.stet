@@ -108,7 +108,9 @@ fn take_offer(edit world: World, offer: Envelope, deal: Deal) -> Envelope? {
   claim result is some(answer)
     and is_on_its_way(world, answer, :initiator, :promise(:responder, deal))
 
-  world.deliver(offer).reply
+  delivery = world.deliver(offer)
+  prove delivery.effect == :kept  // The rest follows from what `Party.receive` claims.
+  delivery.reply
 }
 
 // Delivers the last three messages. Returns whether they bind both, and none was to the arbiter.
