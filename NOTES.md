@@ -1,9 +1,11 @@
 # Notes
 
 ## Open questions about the spec
-- **Should Bob be able to walk away for good?** With `attempts`, he can't before the last exchange.
-  An offer never expires, and a released Bob takes one however late it comes. So he can't safely sell
-  to someone else on being released, while attempts remain.
+- **What should Alice do if she withdraws after she has signed?** The ticket "Let a party withdraw"
+  has her ask to cancel any exchange that she's waiting in. That would break rule 2: Bob may already
+  hold her signature, and so the contract, and a cancellation would leave her without it for good. So
+  in that one case she asks the arbiter to complete, and ends up bound. She still sends Bob nothing
+  more. Should such a late withdrawal be a mistake in the script instead?
 
 ## Rules that must always hold
 Rules 1 to 6 hold in every one of the script's exchanges.
@@ -16,6 +18,8 @@ Rules 1 to 6 hold in every one of the script's exchanges.
 6. The arbiter hears nothing of an exchange in which nobody gets stuck.
 7. An honest party is never bound twice. Whatever the other side does, at most one of the script's
    exchanges yields a contract that anyone holds or the arbiter completes.
+8. A party that has withdrawn, and stays honest, never promises in another exchange, even after a
+   restart.
 
 ## Other rules that a user would notice
 - A cancellation voids no signatures. It only says that the arbiter will never complete that exchange.
@@ -39,16 +43,29 @@ Rules 1 to 6 hold in every one of the script's exchanges.
 - `resends N` (0 to 100) and `attempts N` (1 to 100) may each come once, after any `reads` lines and
   before the other statements. N is plain digits. A `reads` after a setting is reported at the `reads`.
 - A party that times out resends its latest message to the other and waits 10s, up to `resends` times
-  for each message. Only then does it turn to the arbiter.
+  for each message. Only then does it turn to the arbiter, unless it's an Alice who has withdrawn.
 - Once Bob has signed, he answers up to `resends` repeats of Alice's signature with his own. If the
   arbiter's completion bound him first, he never signs. Other repeats are ignored.
 - A restart doesn't refill the resends, and one that's stopped by `crashes before sending` is spent.
 - Exchanges 1 to `attempts` are the script's own. An honest Alice who takes the cancellation of any but
   the last at once sends an offer: her promise from the next exchange, and then that cancellation.
-  She does so whatever went wrong, even if Bob has a different text.
+  She does so whatever went wrong, even if Bob has a different text, unless she has withdrawn.
 - An honest Bob takes an offer if it's on his text, it opens a later exchange than his, he isn't bound
   and, if he's waiting, it cancels his own exchange. So a waiting Bob who has missed one offer takes
-  no later one until the arbiter has released him.
+  no later one until the arbiter has released him. An offer never expires, so a released Bob has to
+  withdraw before he can safely sell to someone else.
+- `PARTY withdraws` sends nothing, is saved and can't be undone. It's a mistake in the script if that
+  party is cheating, is down or has already withdrawn, and the first of those that applies is reported.
+- A withdrawn party makes no new promise: Alice doesn't start, and makes no offer. It ignores a promise
+  or an offer that it would otherwise have taken as "no longer wanted". Any other reason comes first.
+- A withdrawn Alice sends Bob nothing more, though a link may still repeat what she sent before. Her
+  timer runs on, and she then goes to the arbiter whatever resends she had left. She asks it to cancel,
+  or to complete if she has signed, even if a crash or the link kept that signature from Bob.
+- An exchange that a withdrawn Bob is waiting in goes on: he resends, signs and asks to complete.
+- So a party that withdraws while it's waiting may still end up bound. That includes an Alice who
+  hasn't signed, if Bob's request reaches the arbiter before hers.
+- A withdrawn party is honest and keeps its evidence, and the report says "has withdrawn" before its
+  state. If it cheats later, it's a cheater like any other, and only the trace shows the withdrawal.
 - Any other pair of tokens "isn't expected now" by an honest party, whatever its text or exchange.
 - An honest party keeps its earlier evidence, but its state goes by its current exchange, and it ignores
   a single token of any other. A new exchange has fresh resends and timers.
