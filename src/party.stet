@@ -8,6 +8,8 @@
 // A party that has waited too long resends its latest message, and when it has no resends left it
 // turns to the arbiter. If that cancels the exchange and attempts remain, the initiator opens the
 // next with an offer: its new promise, and the cancellation to show that the last one is off.
+//
+// A party that has withdrawn makes no new promise, but still answers for one that it has made.
 import ./terms
 import ./tokens { Deal, Envelope, Message, Side, Token, binds, first_exchange }
 
@@ -36,6 +38,7 @@ pub type Party {
   pub readonly settings: Settings,
   pub readonly evidence: Set<Token> = Set(),
   pub readonly resends_left: Resends = 0,  // for its latest message to the other party
+  pub readonly has_withdrawn: Bool = false,
 }
   claim @settings.covers(@deal.exchange)
   // It only holds tokens over its own text, and of its current exchange or an earlier one.
@@ -110,7 +113,7 @@ pub table Stage | is_waiting: Bool {
   canceled      | false
 }
 
-pub type Objection = other_exchange | other_text | unexpected
+pub type Objection = other_exchange | other_text | unexpected | unwanted
 pub type Reaction = kept(reply: Envelope?) | ignored(Objection)
 
 pub fn Party.new(side: Side, text: Str, settings: Settings = Settings {}) -> Party {
@@ -125,14 +128,21 @@ pub fn Party.stage(self) -> Stage {
   if @evidence.has(:promise(@side.other(), @deal)) { :committed } else { :offered }
 }
 
-// The initiator opens the exchange, unless it already has.
+// The initiator opens the exchange, unless it already has, or has withdrawn.
 pub fn Party.start(edit self) -> Envelope? {
   claim if result is some(sent) { sent.to != :arbiter }
 
-  if @side != :initiator or @stage() != :idle { return none }
+  if @side != :initiator or @stage() != :idle or @has_withdrawn { return none }
   @evidence.add(:promise(@side, @deal))
   @resends_left = @settings.resends
   @latest_message()
+}
+
+// An initiator gives up its resends, so its next timeout goes to the arbiter. If it has signed,
+// that still has to be a request to complete, since the responder may already hold the contract.
+pub fn Party.withdraw(edit self) {
+  @has_withdrawn = true
+  if @side == :initiator { @resends_left = 0 }
 }
 
 pub fn Party.receive(edit self, message: Message) -> Reaction {
@@ -218,6 +228,7 @@ fn Party.receive_token(edit self, token: Token) -> Reaction {
   if token.deal() is some(deal) and deal != @deal { return :ignored(:other_text) }
   if @is_reminder(token) and @resends_left > 0 { return :kept(@resend()) }
   if not @awaits(token) { return :ignored(:unexpected) }
+  if @has_withdrawn and token is :promise(_, _) { return :ignored(:unwanted) }
 
   answer = @reply_to(token)
   @evidence.add(token)
@@ -238,6 +249,7 @@ fn Party.receive_offer(edit self, offered: Deal, canceled: Int) -> Reaction {
   stage = @stage()
   may_leave = if stage.is_waiting { canceled == @deal.exchange } else { stage != :bound }
   if offered.exchange <= @deal.exchange or not may_leave { return :ignored(:unexpected) }
+  if @has_withdrawn { return :ignored(:unwanted) }
 
   @deal.exchange = offered.exchange
   @evidence.add(:promise(:initiator, @deal))
@@ -288,8 +300,9 @@ fn Party.reply_to(self, token: Token) -> Token? {
     :promise(:initiator, _) => :promise(:responder, @deal)
     :promise(:responder, _) => :signature(:initiator, @deal)
     :signature(:initiator, _) => :signature(:responder, @deal)
-    :cancellation(exchange) if @side == :initiator and @settings.has_next(exchange) =>
-      :promise(:initiator, Deal { ..@deal, exchange: exchange + 1 })
+    :cancellation(exchange)
+      if @side == :initiator and @settings.has_next(exchange) and not @has_withdrawn =>
+        :promise(:initiator, Deal { ..@deal, exchange: exchange + 1 })
     :signature(:responder, _) | :cancel_request(_, _) | :cancellation(_) | :completion(_) => none
   }
 }

@@ -227,3 +227,67 @@ test "an initiator takes no offer" {
   var initiator = offered(Settings { attempts: 3 })
   expect not initiator.takes_offer(1)
 }
+
+test "a withdrawn party doesn't begin an exchange" {
+  var party = Party.new(each(Side.all), bicycle().text.value)
+  party.withdraw()
+  expect party.start() is none and party.time_out() is none
+  expect party.receive(:single(:promise(:initiator, bicycle())))
+    == :ignored(if party.side == :responder { :unwanted } else { :unexpected })
+  expect party.evidence.is_empty()
+}
+
+test "a withdrawn initiator cancels without resending, takes either ruling and makes no offer" {
+  var initiator = offered(Settings { resends: 2, attempts: 3 })
+  initiator.withdraw()
+  promise = Message.single(:promise(:responder, bicycle()))
+  expect initiator.receive(promise) == :ignored(:unwanted)
+  for _ in 0..2 {
+    expect initiator.time_out()?.message == :single(:cancel_request(:initiator, 1))
+  }
+
+  expect initiator.receive(promise) == :ignored(:unexpected)
+  (ruling, stage) = each((Token.cancellation(1), Stage.canceled), (:completion(bicycle()), :bound))
+  expect initiator.reply(ruling) is none
+  expect initiator.stage() == stage
+}
+
+test "an initiator that withdraws after signing asks to complete, without resending" {
+  var initiator = committed(:initiator, Settings { resends: 2 })
+  initiator.withdraw()
+  expect initiator.time_out() == Envelope {
+    from: :party(:initiator),
+    to: :arbiter,
+    message: :pair(:promise(:initiator, bicycle()), :promise(:responder, bicycle())),
+  }
+
+  expect initiator.reply(each(Token.completion(bicycle()), :signature(:responder, bicycle())))
+    is none
+  expect initiator.stage() == :bound
+}
+
+test "a withdrawn responder goes on with the exchange that it's waiting in" {
+  var responder = committed(:responder, Settings { resends: 1 })
+  responder.withdraw()
+  expect responder.time_out()?.message == :single(:promise(:responder, bicycle()))
+  expect responder.time_out()?.to == :arbiter
+  for _ in 0..2 {
+    expect responder.reply(:signature(:initiator, bicycle()))
+      == :single(:signature(:responder, bicycle()))
+  }
+}
+
+test "an offer is only unwanted if the responder would otherwise have taken it" {
+  var willing = in_second_exchange()
+  if each(none, Token.cancellation(2), :completion(deal_in(2))) is some(ruling) {
+    _ = willing.reply(ruling)
+  }
+
+  var withdrawn = copy willing
+  withdrawn.withdraw()
+  canceled = each(0..=5)
+  deal = Deal { ..each(bicycle(), bargain()), exchange: canceled + 1 }
+  message = Message.pair(:promise(:initiator, deal), :cancellation(canceled))
+  usual = willing.receive(message)
+  expect withdrawn.receive(message) == if usual is :kept(_) { :ignored(:unwanted) } else { usual }
+}

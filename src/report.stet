@@ -64,6 +64,7 @@ table why_ignored(objection: Objection) -> Str {
   :other_exchange => "it's from another exchange"
   :other_text     => "it's on a different text"
   :unexpected     => "it isn't expected now"
+  :unwanted       => "it's no longer wanted"
 }
 
 table why_refused(refusal: Refusal) -> Str {
