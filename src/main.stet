@@ -92,6 +92,7 @@ fn explain(mistake: Mistake) -> Text {
     :is_up(node) => "{of_node(node)} hasn't crashed"
     :is_honest(side) => "{of_side(side)} follows the rules until: {of_side(side)} cheats"
     :is_cheating(side) => "{of_side(side)} is already cheating"
+    :has_withdrawn(side) => "{of_side(side)} has already withdrawn"
   }
 }
 

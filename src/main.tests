@@ -617,3 +617,373 @@ test "a cheating bob can't revive the exchange that alice has left" {
 
     """
 }
+
+test "an alice who withdraws first never starts, even after a restart" {
+  source = """
+    contract "A bicycle for $80"
+    alice withdraws
+    alice crashes
+    wait 5s
+    alice restarts
+    """
+  expect report_of(source) == """
+    Contract "A bicycle for $80"
+
+       0s  alice withdraws
+       0s  alice crashes
+       5s  alice restarts
+
+    alice is honest, has withdrawn, hasn't promised, and holds nothing.
+
+    bob is honest, hasn't promised, and holds nothing.
+
+    arbiter has issued nothing.
+
+    Neither holds a binding contract.
+
+    """
+}
+
+test "a bob who withdraws first never promises, even after a restart" {
+  source = """
+    contract "A bicycle for $80"
+    bob withdraws
+    bob crashes
+    bob restarts
+    """
+  expect report_of(source) == """
+    Contract "A bicycle for $80"
+
+       0s  bob withdraws
+       0s  bob crashes
+       0s  bob restarts
+       0s  alice sends alice's promise to bob
+       1s  bob receives alice's promise, and ignores it: it's no longer wanted
+      10s  alice times out
+      10s  alice sends alice's cancel-request to arbiter
+      11s  arbiter receives alice's cancel-request
+      11s  arbiter sends arbiter's cancellation to alice
+      12s  alice receives arbiter's cancellation
+
+    alice is honest, is released, and holds:
+      alice's promise
+      alice's cancel-request
+      arbiter's cancellation
+
+    bob is honest, has withdrawn, hasn't promised, and holds nothing.
+
+    arbiter has issued:
+      arbiter's cancellation
+
+    Neither holds a binding contract.
+
+    """
+}
+
+test "a withdrawn alice cancels, whatever resends and attempts she has left" {
+  source = """
+    contract "A bicycle for $80"
+    resends 2
+    attempts 3
+    wait 1s
+    alice withdraws
+    """
+  expect report_of(source) == """
+    Contract "A bicycle for $80"
+
+       0s  alice sends alice's promise to bob
+       1s  bob receives alice's promise
+       1s  bob sends bob's promise to alice
+       1s  alice withdraws
+       2s  alice receives bob's promise, and ignores it: it's no longer wanted
+      10s  alice times out
+      10s  alice sends alice's cancel-request to arbiter
+      11s  arbiter receives alice's cancel-request
+      11s  arbiter sends arbiter's cancellation to alice
+      11s  bob times out
+      11s  bob sends bob's promise to alice
+      12s  alice receives arbiter's cancellation
+      12s  alice receives bob's promise, and ignores it: it isn't expected now
+      21s  bob times out
+      21s  bob sends bob's promise to alice
+      22s  alice receives bob's promise, and ignores it: it isn't expected now
+      31s  bob times out
+      31s  bob sends alice's promise and bob's promise to arbiter
+      32s  arbiter receives alice's promise and bob's promise
+      32s  arbiter sends arbiter's cancellation to bob
+      33s  bob receives arbiter's cancellation
+
+    alice is honest, has withdrawn, is released, and holds:
+      alice's promise
+      alice's cancel-request
+      arbiter's cancellation
+
+    bob is honest, is released, and holds:
+      alice's promise
+      bob's promise
+      arbiter's cancellation
+
+    arbiter has issued:
+      arbiter's cancellation
+
+    Neither holds a binding contract.
+
+    """
+}
+
+test "a released bob who withdraws takes no offer" {
+  source = """
+    contract "A bicycle for $80"
+    attempts 2
+    wait 1s
+    alice cheats
+    alice sends alice's cancel-request to arbiter
+    wait 20s
+    bob withdraws
+    alice sends alice's promise on "A bicycle for $90" from exchange 2 and arbiter's cancellation to bob
+    alice sends alice's promise from exchange 2 and arbiter's cancellation to bob
+    """
+  expect report_of(source) == """
+    Contract "A bicycle for $80"
+
+       0s  alice sends alice's promise to bob
+       1s  bob receives alice's promise
+       1s  bob sends bob's promise to alice
+       1s  alice stops following the rules
+       1s  alice sends alice's cancel-request to arbiter
+       2s  alice receives bob's promise
+       2s  arbiter receives alice's cancel-request
+       2s  arbiter sends arbiter's cancellation to alice
+       3s  alice receives arbiter's cancellation
+      11s  bob times out
+      11s  bob sends alice's promise and bob's promise to arbiter
+      12s  arbiter receives alice's promise and bob's promise
+      12s  arbiter sends arbiter's cancellation to bob
+      13s  bob receives arbiter's cancellation
+      21s  bob withdraws
+      21s  alice sends alice's promise on "A bicycle for $90" from exchange 2 and arbiter's cancellation to bob
+      21s  alice sends alice's promise from exchange 2 and arbiter's cancellation to bob
+      22s  bob receives alice's promise on "A bicycle for $90" from exchange 2 and arbiter's cancellation, and ignores it: it's on a different text
+      22s  bob receives alice's promise from exchange 2 and arbiter's cancellation, and ignores it: it's no longer wanted
+
+    alice is cheating, and holds:
+      alice's promise
+      bob's promise
+      arbiter's cancellation
+      anything that alice cares to sign
+
+    bob is honest, has withdrawn, is released, and holds:
+      alice's promise
+      bob's promise
+      arbiter's cancellation
+
+    arbiter has issued:
+      arbiter's cancellation
+
+    Neither holds a binding contract.
+
+    """
+}
+
+test "a waiting bob who withdraws takes no offer, and is released by the arbiter" {
+  source = """
+    contract "A bicycle for $80"
+    attempts 2
+    link bob to alice fails
+    wait 5s
+    bob withdraws
+    link bob to alice works
+    """
+  expect report_of(source) == """
+    Contract "A bicycle for $80"
+
+       0s  link bob to alice fails
+       0s  alice sends alice's promise to bob
+       1s  bob receives alice's promise
+       1s  bob sends bob's promise to alice
+       1s  the link loses bob's promise
+       5s  bob withdraws
+       5s  link bob to alice works
+      10s  alice times out
+      10s  alice sends alice's cancel-request to arbiter
+      11s  arbiter receives alice's cancel-request
+      11s  arbiter sends arbiter's cancellation to alice
+      11s  bob times out
+      11s  bob sends alice's promise and bob's promise to arbiter
+      12s  alice receives arbiter's cancellation
+      12s  alice sends alice's promise from exchange 2 and arbiter's cancellation to bob
+      12s  arbiter receives alice's promise and bob's promise
+      12s  arbiter sends arbiter's cancellation to bob
+      13s  bob receives alice's promise from exchange 2 and arbiter's cancellation, and ignores it: it's no longer wanted
+      13s  bob receives arbiter's cancellation
+      22s  alice times out
+      22s  alice sends alice's cancel-request from exchange 2 to arbiter
+      23s  arbiter receives alice's cancel-request from exchange 2
+      23s  arbiter sends arbiter's cancellation from exchange 2 to alice
+      24s  alice receives arbiter's cancellation from exchange 2
+
+    alice is honest, is released, and holds:
+      alice's promise
+      alice's cancel-request
+      arbiter's cancellation
+      alice's promise from exchange 2
+      alice's cancel-request from exchange 2
+      arbiter's cancellation from exchange 2
+
+    bob is honest, has withdrawn, is released, and holds:
+      alice's promise
+      bob's promise
+      arbiter's cancellation
+
+    arbiter has issued:
+      arbiter's cancellation
+      arbiter's cancellation from exchange 2
+
+    Neither holds a binding contract.
+
+    """
+}
+
+test "a withdrawn alice calls off a later exchange, and asks again if no answer comes" {
+  source = """
+    contract "A bicycle for $80"
+    resends 1
+    attempts 3
+    bob crashes
+    wait 25s
+    alice withdraws
+    link alice to arbiter fails
+    wait 10s
+    link alice to arbiter works
+    """
+  expect report_of(source) == """
+    Contract "A bicycle for $80"
+
+       0s  bob crashes
+       0s  alice sends alice's promise to bob
+       1s  bob is down, and misses alice's promise
+      10s  alice times out
+      10s  alice sends alice's promise to bob
+      11s  bob is down, and misses alice's promise
+      20s  alice times out
+      20s  alice sends alice's cancel-request to arbiter
+      21s  arbiter receives alice's cancel-request
+      21s  arbiter sends arbiter's cancellation to alice
+      22s  alice receives arbiter's cancellation
+      22s  alice sends alice's promise from exchange 2 and arbiter's cancellation to bob
+      23s  bob is down, and misses alice's promise from exchange 2 and arbiter's cancellation
+      25s  alice withdraws
+      25s  link alice to arbiter fails
+      32s  alice times out
+      32s  alice sends alice's cancel-request from exchange 2 to arbiter
+      32s  the link loses alice's cancel-request from exchange 2
+      35s  link alice to arbiter works
+      52s  alice times out
+      52s  alice sends alice's cancel-request from exchange 2 to arbiter
+      53s  arbiter receives alice's cancel-request from exchange 2
+      53s  arbiter sends arbiter's cancellation from exchange 2 to alice
+      54s  alice receives arbiter's cancellation from exchange 2
+
+    alice is honest, has withdrawn, is released, and holds:
+      alice's promise
+      alice's cancel-request
+      arbiter's cancellation
+      alice's promise from exchange 2
+      alice's cancel-request from exchange 2
+      arbiter's cancellation from exchange 2
+
+    bob is honest, hasn't promised, and holds nothing.
+
+    arbiter has issued:
+      arbiter's cancellation
+      arbiter's cancellation from exchange 2
+
+    Neither holds a binding contract.
+
+    """
+}
+
+test "a withdrawn bob still signs in the exchange that he's waiting in" {
+  source = """
+    contract "A bicycle for $80"
+    wait 1s
+    bob withdraws
+    """
+  expect report_of(source) == """
+    Contract "A bicycle for $80"
+
+       0s  alice sends alice's promise to bob
+       1s  bob receives alice's promise
+       1s  bob sends bob's promise to alice
+       1s  bob withdraws
+       2s  alice receives bob's promise
+       2s  alice sends alice's signature to bob
+       3s  bob receives alice's signature
+       3s  bob sends bob's signature to alice
+       4s  alice receives bob's signature
+
+    alice is honest, is bound, and holds:
+      alice's promise
+      bob's promise
+      alice's signature
+      bob's signature
+
+    bob is honest, has withdrawn, is bound, and holds:
+      alice's promise
+      bob's promise
+      alice's signature
+      bob's signature
+
+    arbiter has issued nothing.
+
+    Both hold a binding contract on "A bicycle for $80".
+
+    """
+}
+
+test "a party can only withdraw once, and while it's up and honest" with scenarios {
+  with_tool(() => {
+    expect run_command(
+      "",
+      input: "contract \"A bicycle for $80\"\nbob withdraws\nwait 5s\nbob withdraws\n",
+    ) == failure(1, "line 4: bob has already withdrawn")
+    for (lines, message) in [
+      ("alice crashes\nalice withdraws", "line 3: alice is down"),
+      ("alice cheats\nalice withdraws", "line 3: alice is already cheating"),
+      ("bob withdraws\nbob crashes\nbob withdraws", "line 4: bob is down"),
+      ("bob cheats\nbob crashes\nbob withdraws", "line 4: bob is already cheating"),
+      ("arbiter withdraws", "line 2: expected alice or bob, but found arbiter"),
+    ] {
+      expect run_command("", input: "contract \"a\"\n{lines}") == failure(1, message)
+    }
+  })
+}
+
+// If she asked to cancel here, Bob would hold a contract that she could never get.
+test "an alice who withdraws after signing still gets the contract that bob holds" {
+  played = report_of("""
+    contract "a deal"
+    resends 2
+    wait 2s
+    alice withdraws
+    link bob to alice fails
+    """)
+  expect played.contains("""
+       3s  the link loses bob's signature
+      12s  alice times out
+      12s  alice sends alice's promise and bob's promise to arbiter
+      13s  arbiter receives alice's promise and bob's promise
+      13s  arbiter sends arbiter's completion to alice
+      14s  alice receives arbiter's completion
+
+    alice is honest, has withdrawn, is bound, and holds:
+    """)
+  expect played.ends_with("\nBoth hold a binding contract on \"a deal\".\n")
+}
+
+test "a withdrawn party that cheats is a cheater like any other" {
+  opening = "contract \"a deal\"\nwait 1s\n"
+  cheating = "alice cheats\nalice sends alice's signature to bob"
+  expect report_of("{opening}alice withdraws\n{cheating}").replace("   1s  alice withdraws\n", "")
+    == report_of(opening + cheating)
+}

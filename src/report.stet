@@ -37,6 +37,7 @@ fn describe_event(event: Event, contract: Str) -> Text {
     :missed(sent) =>
       "{of_node(sent.to)} is down, and misses {describe_message(sent.message, contract)}"
     :restarted(node) => "{of_node(node)} restarts"
+    :withdrew(side) => "{of_side(side)} withdraws"
     :began_cheating(side) => "{of_side(side)} stops following the rules"
     :failed_to_forge(side, token) =>
       "{of_side(side)} can't forge {describe_token(token, contract)}, and sends nothing"
@@ -101,8 +102,10 @@ fn holdings(world: World, side: Side, contract: Str) -> List<Text> {
   player = world.player(side)
   tokens = player.evidence().map(token => describe_token(token, contract))
   match player {
-    :honest(party) =>
-      listing("{of_side(side)} is honest, {status(party.stage())}, and holds", tokens)
+    :honest(party) => {
+      withdrawal = if party.has_withdrawn { "has withdrawn, " } else { "" }
+      listing("{of_side(side)} is honest, {withdrawal}{status(party.stage())}, and holds", tokens)
+    }
     :cheater(_) => listing(
       "{of_side(side)} is cheating, and holds",
       tokens + ["anything that {of_side(side)} cares to sign"],

@@ -82,6 +82,7 @@ fn parse_action(words: [Str], contract: Deal) -> Action {
     [node, "crashes"] => :crash(parse_node(node))
     [node, "crashes", "before", "sending"] => :crash_before_sending(parse_node(node))
     [node, "restarts"] => :restart(parse_node(node))
+    [name, "withdraws"] => :withdraw(parse_side(name))
     [name, "cheats"] => :cheat(parse_side(name))
     [name, "sends", .., "to", to] => :send_by_hand(
       parse_side(name),

@@ -24,6 +24,7 @@ pub type Action =
   | crash(Node)
   | crash_before_sending(Node)  // It saves its next step, and crashes before it sends the message.
   | restart(Node)
+  | withdraw(Side)
   | cheat(Side)
   | send_by_hand(Side, to: Node, Message)
 
@@ -34,6 +35,7 @@ pub type Mistake =
   | is_up(Node)
   | is_honest(Side)
   | is_cheating(Side)
+  | has_withdrawn(Side)
 
 pub type Event =
   | link_changed(Link, Fault)
@@ -44,6 +46,7 @@ pub type Event =
   | crashed(Node, unsent: Message?)
   | missed(Envelope)  // It arrived while its node was down.
   | restarted(Node)
+  | withdrew(Side)
   | began_cheating(Side)
   | failed_to_forge(Side, Token)
 
@@ -160,6 +163,7 @@ pub fn Simulation.apply(edit self, action: Action) {
       @about_to_crash.add(node)
     }
     :restart(node) => @restart(node)
+    :withdraw(side) => @withdraw(side)
     :cheat(side) => @cheat(side)
     :send_by_hand(side, to, message) => @send_by_hand(side, to, message)
   }
@@ -258,7 +262,7 @@ fn Simulation.reset_timer(edit self, side: Side) {
   claim if terms.is_waiting(@world, side) { @timers.has(side) }
 
   stage = @world.stage(side)
-  if side == :initiator and stage == :idle {
+  if side == :initiator and stage == :idle and not @world.has_withdrawn(side) {
     @timers[side] = Timer { due: @now }
   } else if stage?.is_waiting == true {
     @timers[side] = Timer { due: @now + first_patience }
@@ -328,6 +332,15 @@ fn Simulation.restart(edit self, node: Node) {
   if not @down.swap_remove(node) { fail Mistake.is_up(node) }
   if node is :party(side) { @reset_timer(side) }
   @record(:restarted(node))
+}
+
+// The party's timer runs on.
+fn Simulation.withdraw(edit self, side: Side) {
+  if not @world.is_honest(side) { fail Mistake.is_cheating(side) }
+  @check_is_up(:party(side))
+  if @world.has_withdrawn(side) { fail Mistake.has_withdrawn(side) }
+  @world.withdraw(side)
+  @record(:withdrew(side))
 }
 
 fn Simulation.cheat(edit self, side: Side) {

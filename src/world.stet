@@ -156,6 +156,11 @@ pub fn World.stage(self, side: Side) -> Stage? {
   if @player(side) is :honest(party) { party.stage() } else { none }
 }
 
+// Only an honest party counts as having withdrawn.
+pub fn World.has_withdrawn(self, side: Side) -> Bool {
+  @player(side) is :honest(party) and party.has_withdrawn
+}
+
 pub fn Player.evidence(self) -> read Set<Token> {
   match self {
     :honest(party) => party.evidence
@@ -181,6 +186,10 @@ pub fn World.has_contract(self, side: Side, deal: Deal) -> Bool {
 
 pub fn World.start(edit self) -> Envelope? {
   if edit @initiator is :honest(party) { post(edit @sent, party.start()) } else { none }
+}
+
+pub fn World.withdraw(edit self, side: Side) {
+  if edit @seat(side) is :honest(party) { party.withdraw() }
 }
 
 pub fn World.time_out(edit self, side: Side) -> Envelope? {
