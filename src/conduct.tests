@@ -14,6 +14,7 @@ type Model {
   resent: Int = 0,
   due: Int? = none,
   patience: Int = 10,
+  has_withdrawn: Bool = false,
 }
 
 // A message that the party has to send at once.
@@ -28,6 +29,7 @@ pub fn check_party(trace: [Line], rules: Rules, scripted: Int) -> Text? {
     expect line.time <= (model.due else line.time)
     is_sending = line.deed.starts_with("sends") or line.deed.starts_with("crashes before sending")
     if line.actor == "alice" and model.is_alice() and model.state == :idle and is_sending {
+      expect not model.has_withdrawn
       duty = model.say(:promised, model.token("alice's promise", 1), line.time)
     }
 
@@ -41,6 +43,7 @@ pub fn check_party(trace: [Line], rules: Rules, scripted: Int) -> Text? {
 
     if line.actor != rules.name { continue }
     if line.deed == "stops following the rules" { return none }
+    if line.deed == "withdraws" { model.has_withdrawn = true }
     if line.deed == "times out" {
       duty = model.time_out(line.time, may_ask_again: index < scripted)
     }
@@ -51,12 +54,14 @@ pub fn check_party(trace: [Line], rules: Rules, scripted: Int) -> Text? {
   }
 
   expect model.due is none and duty is none
-  match model.state {
+  state = match model.state {
     :idle => "hasn't promised"
     :promised | :canceling | :signed => "is still waiting"
     :bound => "is bound"
     :released => "is released"
   }
+
+  if model.has_withdrawn { "has withdrawn, {state}" } else { state }
 }
 
 fn Model.is_alice(self) -> Bool { @rules.name == "alice" }
@@ -97,7 +102,8 @@ fn Model.resend(edit self, now: Int) -> Duty {
 
 fn Model.time_out(edit self, now: Int, may_ask_again: Bool) -> Duty {
   expect @due == now
-  if @resent < @rules.resends { return @resend(now) }
+  is_silent = @is_alice() and @has_withdrawn
+  if @resent < @rules.resends and not is_silent { return @resend(now) }
   @patience *= 2
   @due = if may_ask_again { now + @patience } else { none }
   if @is_alice() and @state != :signed {
@@ -116,6 +122,11 @@ fn Model.receive(edit self, words: Str, now: Int) -> Duty? {
   (message, reason) = words.cut_text(", and ignores it: ")
   (first, second) = message.cut_text(" and ")
   objection = if second is some(token) { @judge_pair(first, token) } else { @judge_token(first) }
+  if objection is none and @has_withdrawn and first.contains("'s promise") {
+    expect reason == "it's no longer wanted"
+    return none
+  }
+
   expect reason == objection
   if objection is not none { return none }
 
@@ -125,7 +136,8 @@ fn Model.receive(edit self, words: Str, now: Int) -> Duty? {
     "alice's promise" => @say(:promised, @token("bob's promise", @exchange), now)
     "bob's promise" => @say(:signed, @token("alice's signature", @exchange), now)
     "alice's signature" => @say(:bound, @token("bob's signature", @exchange), now)
-    "arbiter's cancellation" if @is_alice() and @exchange < @rules.attempts => {
+    "arbiter's cancellation"
+        if @is_alice() and @exchange < @rules.attempts and not @has_withdrawn => {
       @exchange += 1
       @say(:promised, "{@token("alice's promise", @exchange)} and {first}", now)
     }

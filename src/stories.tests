@@ -107,8 +107,13 @@ fn conclude(
   }
 }
 
-// Plays one story, and gives it each ending.
-fn stories(seed: u64, cheaters: [Side], settings: Settings = Settings {}) -> List<Story> {
+// Plays one story, and gives it each ending. The `quitters` may withdraw at any point.
+fn stories(
+  seed: u64,
+  cheaters: [Side],
+  settings: Settings = Settings {},
+  quitters: [Side] = [],
+) -> List<Story> {
   var rng = random.new(seed)
   responder_text = if rng.below(8) == 0 { bargain().text.value } else { bicycle().text.value }
   var simulation = Simulation.new(World.new(bicycle().text.value, responder_text, settings))
@@ -123,6 +128,12 @@ fn stories(seed: u64, cheaters: [Side], settings: Settings = Settings {}) -> Lis
 
   // An action that makes no sense just then, such as restarting a running node, is left out.
   for _ in 0..rng.below(60) {
+    for side in quitters {
+      if rng.below(10) == 0 {
+        simulation.apply(:withdraw(side)) catch _ {}
+      }
+    }
+
     simulation.apply(any_action(edit rng, cheaters, settings.attempts)) catch _ {}
   }
 
@@ -287,6 +298,57 @@ test "the stories with resends and attempts reach the cases that matter" {
   ] {
     expect all.contains(phrase)
   }
+}
+
+test "so does every story with withdrawals" (seed: u64) {
+  for cheaters in casts {
+    for quitters in casts[1..] {
+      for story in stories(seed, cheaters, any_settings(seed), quitters) { judge(story) }
+    }
+  }
+}
+
+test "the stories with withdrawals reach the cases that matter" {
+  var all = ""
+  for seed in u64(0)..300 {
+    for cheaters in casts {
+      for story in stories(seed, cheaters, any_settings(seed), Side.all) {
+        judge(story)
+        all += story.printed
+      }
+    }
+  }
+
+  for name in ["alice", "bob"] {
+    for state in ["hasn't promised", "is still waiting", "is bound", "is released"] {
+      expect all.contains("{name} is honest, has withdrawn, {state},")
+    }
+  }
+
+  for message in [
+    "alice's promise on \"{agreed_text}\"",
+    "bob's promise on \"{agreed_text}\"",
+    "and arbiter's cancellation",
+  ] {
+    expect all.contains("{message}, and ignores it: it's no longer wanted")
+  }
+}
+
+test "whenever a party withdraws, and whichever link fails then, both are bound or neither" {
+  var simulation = agreed(Settings { resends: each(0, 1), attempts: 2 })
+  if each(false, true) {
+    // The first exchange is canceled, so that the second is the one that's under way.
+    simulation.apply(:link(to_bob, :cut))
+    simulation.apply(:wait(u32(11 + 10 * simulation.world.settings.resends)))
+    simulation.apply(:link(to_bob, :mend))
+  }
+
+  for _ in 0..each(0..=5) { simulation.apply(:wait(1)) }
+  for side in each(casts[1..]) { simulation.apply(:withdraw(side)) }
+  simulation.apply(:link(each(to_bob, to_alice), each(Fault.cut, :mend)))
+  story = conclude(simulation, each(Ending.untouched, :rebooted))
+  judge(story)
+  expect not story.printed.contains("Only") and not story.printed.contains("waiting")
 }
 
 // Anything goes that can't make an answer late. A round trip takes at most 10s, of which
