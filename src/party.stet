@@ -61,6 +61,7 @@ pub type Party {
       and @settings == old @settings
       and every token in old @evidence { @evidence.has(token) }
   }
+  claim every method except [withdraw] { @has_withdrawn == old @has_withdrawn }
 
 pub spec fn is_about(token: Token, deal: Deal) -> Bool {
   first_exchange <= token.exchange() <= deal.exchange
@@ -165,6 +166,7 @@ pub fn Party.receive(edit self, message: Message) -> Reaction {
 
   // It answers the other's promise, and then its signature, as the four messages go.
   claim if @side == :initiator
+      and not old @has_withdrawn
       and (old self).stage() == :offered
       and message == :single(:promise(:responder, old @deal)) {
     @deal == old @deal
@@ -192,6 +194,7 @@ pub fn Party.receive(edit self, message: Message) -> Reaction {
 
   // An initiator that has attempts left answers a cancellation with an offer.
   claim if @side == :initiator
+      and not old @has_withdrawn
       and (old self).stage().is_waiting
       and (old @deal).exchange < @settings.attempts
       and message == :single(:cancellation((old @deal).exchange)) {

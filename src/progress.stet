@@ -17,11 +17,13 @@ pub fn works_without_arbiter(text: Text, settings: Settings) -> Bool {
 }
 
 // The same goes for every later exchange, from when the initiator is told that the one before is
-// off. The responder mustn't be waiting in an exchange that's earlier still.
+// off. Neither may have withdrawn, and the responder mustn't be waiting in an exchange that's
+// earlier still.
 pub fn works_again_without_arbiter(edit world: World, ruling: Envelope, deal: Deal) -> Bool {
   proved require is_own(world, deal.exchange) and is_waiting(world, :initiator)
   proved require player(world, :initiator) is :honest(alice)
     and player(world, :responder) is :honest(bob)
+    and not (alice.has_withdrawn or bob.has_withdrawn)
     and alice.deal.exchange + 1 == deal.exchange
     and alice.deal.text == deal.text
     and bob.deal.text == deal.text
@@ -42,6 +44,7 @@ pub fn works_again_without_arbiter(edit world: World, ruling: Envelope, deal: De
 spec fn is_open_to(world: World, deal: Deal) -> Bool {
   player(world, :responder) is :honest(bob)
     and bob.deal.text == deal.text
+    and not bob.has_withdrawn
     and bob.deal.exchange < deal.exchange
     and bob.stage() != :bound
     and (bob.deal.exchange + 1 == deal.exchange or not bob.stage().is_waiting)
@@ -80,6 +83,7 @@ spec fn is_offer(message: Message, deal: Deal) -> Bool {
 fn make_offer(edit world: World, ruling: Envelope, deal: Deal) -> Envelope? {
   proved require is_own(world, deal.exchange)
     and player(world, :initiator) is :honest(alice)
+    and not alice.has_withdrawn
     and alice.stage().is_waiting
     and alice.deal.exchange + 1 == deal.exchange
     and alice.deal.text == deal.text
@@ -165,7 +169,10 @@ fn take_last(edit world: World, fourth: Envelope, deal: Deal) -> Envelope? {
 }
 
 spec fn stands(world: World, side: Side, deal: Deal, stage: Stage) -> Bool {
-  player(world, side) is :honest(party) and party.deal == deal and party.stage() == stage
+  player(world, side) is :honest(party)
+    and not party.has_withdrawn
+    and party.deal == deal
+    and party.stage() == stage
 }
 
 spec fn is_on_its_way(world: World, envelope: Envelope, to: Side, token: Token) -> Bool {
