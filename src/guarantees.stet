@@ -5,8 +5,8 @@ part progress
 import ./arbiter { is_request }
 import ./party { Settings, Stage, is_about }
 import ./terms {
-  can_show, carries, has_contract, has_promised, is_concluded, is_entitled, is_honest, is_own,
-  is_settled, is_waiting, player,
+  can_show, carries, has_contract, has_promised, has_withdrawn, is_concluded, is_entitled,
+  is_honest, is_own, is_settled, is_waiting, player,
 }
 import ./tokens { Deal, Envelope, Message, Node, Side, Token }
 import ./world { World }
@@ -123,12 +123,52 @@ pub proof fn never_bound_twice(world: World, honest: Side, one: Deal, other: Dea
 proof fn only_current_deal_concludes(world: World, honest: Side, deal: Deal) {
   require is_concluded(world, deal)
 
-  claim if player(world, honest) is :honest(party) { party.deal == deal }
+  claim if player(world, honest) is :honest(party) {
+    party.deal == deal and party.evidence.has(:promise(honest, deal))
+  }
 
   // Whoever holds the contract, the honest side signed it or the arbiter completed it.
   if has_contract(world, :initiator, deal) { contracts_have_roots(world, honest, :initiator, deal) }
   if has_contract(world, :responder, deal) { contracts_have_roots(world, honest, :responder, deal) }
   only_current_deal_binds(world, honest, deal)
+}
+
+// A party that has withdrawn, and stays honest, makes no new promise. Nor does anyone come to hold
+// or send one in its name.
+pub proof fn never_promises_again(
+  earlier: World,
+  world: World,
+  honest: Side,
+  deal: Deal,
+  envelope: Envelope,
+) {
+  require world.follows(earlier) and has_withdrawn(earlier, honest) and is_honest(world, honest)
+
+  claim has_withdrawn(world, honest)
+  claim if has_promised(world, honest, deal) { has_promised(earlier, honest, deal) }
+  claim if is_own(world, deal.exchange) and not has_promised(earlier, honest, deal) {
+    not can_show(world, honest.other(), :promise(honest, deal))
+      and not (world.sent.has(envelope) and carries(envelope.message, :promise(honest, deal)))
+  }
+}
+
+// Once a withdrawn party isn't waiting, it can sell to someone else: there's never a contract but
+// one that it already holds.
+pub proof fn walks_away_for_good(earlier: World, world: World, honest: Side, deal: Deal) {
+  require world.follows(earlier) and has_withdrawn(earlier, honest) and is_honest(world, honest)
+  require not is_waiting(earlier, honest) and is_concluded(world, deal)
+
+  claim has_contract(earlier, honest, deal)
+
+  only_current_deal_concludes(world, honest, deal)
+  prove has_promised(earlier, honest, deal)
+  prove is_settled(earlier, honest, deal)
+  prove not can_show(world, honest, :cancellation(deal.exchange)) by {
+    if can_show(world, honest, :cancellation(deal.exchange)) {
+      safe_to_walk_away(world, honest, :initiator, deal)
+      safe_to_walk_away(world, honest, :responder, deal)
+    }
+  }
 }
 
 // An honest party never stops waiting without a contract that someone else holds.
@@ -306,6 +346,7 @@ pub type Step =
   | start
   | time_out(Side)
   | deliver(Envelope)
+  | withdraw(Side)
   | corrupt(Side)
   | send_by_hand(Side, Node, Message)
 
@@ -316,15 +357,21 @@ fn interfere(edit world: World, honest: Side, steps: [Step]) {
   for step in steps {
     invariant is_later(world, old world, honest)
 
+    spec before = world
     match step {
       :start => _ = world.start()
       :time_out(side) => _ = world.time_out(side)
       :deliver(envelope) => if world.sent.has(envelope) { _ = world.deliver(envelope) }
+      :withdraw(side) => world.withdraw(side)
       :corrupt(side) => if side != honest { world.corrupt(side) }
       :send_by_hand(side, to, message) => if not world.is_honest(side) {
         _ = world.send_by_hand(side, to, message) catch _ {}
       }
     }
+
+    // Taking one step at a time keeps the proof quick.
+    prove is_later(world, before, honest)
+    proof later_still(old world, before, world, honest)
   }
 }
 

@@ -47,6 +47,16 @@ fn simulate_script(parsed: Script) -> Simulation {
     }
   }
 
+  // An honest side has withdrawn just if a line says so.
+  claim if succeeds {
+    every side: Side {
+      if terms.is_honest(result.world, side) {
+        terms.has_withdrawn(result.world, side)
+          == any step in parsed.steps { step.action == :withdraw(side) }
+      }
+    }
+  }
+
   // The exchanges that the guarantees cover are the ones that the script asked for.
   claim if succeeds { result.world.settings == parsed.settings }
 
@@ -59,12 +69,14 @@ fn simulate_script(parsed: Script) -> Simulation {
 
   world = World.new(parsed.text_for(:initiator), parsed.text_for(:responder), parsed.settings)
   var simulation = Simulation.new(world)
-  for step in parsed.steps {
+  for at, step in parsed.steps {
     invariant simulation.has_timers()  // `finish` relies on this to leave nobody waiting.
     invariant simulation.world.settings == parsed.settings
     invariant every side: Side {
       if terms.player(simulation.world, side) is :honest(party) {
         party.deal.text.value == parsed.text_for(side)
+          and party.has_withdrawn
+            == any done in parsed.steps[..at] { done.action == :withdraw(side) }
       }
     }
 

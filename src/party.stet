@@ -62,6 +62,16 @@ pub type Party {
       and every token in old @evidence { @evidence.has(token) }
   }
   claim every method except [withdraw] { @has_withdrawn == old @has_withdrawn }
+  claim every method { @honors_withdrawal(old self) }
+  claim if @has_withdrawn and @side == :initiator { @resends_left == 0 }
+
+// A party that had withdrawn still has, and has neither made nor taken a promise since.
+pub spec fn Party.honors_withdrawal(self, earlier: Party) -> Bool {
+  if earlier.has_withdrawn {
+    @has_withdrawn
+      and every token in @evidence { token is not :promise(_, _) or earlier.evidence.has(token) }
+  }
+}
 
 pub spec fn is_about(token: Token, deal: Deal) -> Bool {
   first_exchange <= token.exchange() <= deal.exchange
@@ -131,7 +141,7 @@ pub fn Party.stage(self) -> Stage {
 
 // The initiator opens the exchange, unless it already has, or has withdrawn.
 pub fn Party.start(edit self) -> Envelope? {
-  claim if result is some(sent) { sent.to != :arbiter }
+  claim if result is some(sent) { sent.to != :arbiter and not @has_withdrawn }
 
   if @side != :initiator or @stage() != :idle or @has_withdrawn { return none }
   @evidence.add(:promise(@side, @deal))
@@ -163,6 +173,9 @@ pub fn Party.receive(edit self, message: Message) -> Reaction {
   }
 
   claim if result is :ignored(_) { identical(self, old self) }
+
+  // A withdrawn initiator answers nothing.
+  claim if @side == :initiator and @has_withdrawn { result is not :kept(some(_)) }
 
   // It answers the other's promise, and then its signature, as the four messages go.
   claim if @side == :initiator

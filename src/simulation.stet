@@ -71,6 +71,11 @@ pub type Simulation {
   claim every method except [apply, cheat] {
     every side: Side { @world.is_honest(side) == (old @world).is_honest(side) }
   }
+  claim every method except [apply, cheat, withdraw] {
+    every side: Side {
+      @world.has_withdrawn(side) == (old @world).has_withdrawn(side)
+    }
+  }
   // Only the initiator is woken to start.
   claim if @timers.has(:responder) { @world.stage(:responder) != :idle }
   // The network only carries, or repeats, what a node has sent.
@@ -136,6 +141,14 @@ pub fn Simulation.apply(edit self, action: Action) {
     @world.is_honest(side) == ((old @world).is_honest(side) and action != :cheat(side))
   }
 
+  // An honest side withdraws just when the script says so.
+  claim every side: Side {
+    if succeeds and terms.is_honest(@world, side) {
+      terms.has_withdrawn(@world, side)
+        == (terms.has_withdrawn(old @world, side) or action == :withdraw(side))
+    }
+  }
+
   // A fault by itself gives nobody anything, and takes nothing away.
   claim if action is :link(_, _) | :crash(_) | :crash_before_sending(_) | :restart(_) {
     identical(@world, old @world)
@@ -147,6 +160,9 @@ pub fn Simulation.apply(edit self, action: Action) {
       while @next_time() is some(time) and time <= end {
         invariant if (old self).has_timers() { @has_timers() }
         invariant every side: Side { @world.is_honest(side) == (old @world).is_honest(side) }
+        invariant every side: Side {
+          @world.has_withdrawn(side) == (old @world).has_withdrawn(side)
+        }
 
         @advance(time, may_retry: true)
       }

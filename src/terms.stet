@@ -78,6 +78,11 @@ pub spec fn has_promised(world: World, side: Side, deal: Deal) -> Bool {
   player(world, side) is :honest(party) and party.evidence.has(:promise(side, deal))
 }
 
+// Whether a side is honest, and has withdrawn.
+pub spec fn has_withdrawn(world: World, side: Side) -> Bool {
+  player(world, side) is :honest(party) and party.has_withdrawn
+}
+
 // Whether a side holds this contract, or the cancellation of its exchange.
 pub spec fn is_settled(world: World, side: Side, deal: Deal) -> Bool {
   has_contract(world, side, deal) or can_show(world, side, :cancellation(deal.exchange))

@@ -49,6 +49,9 @@ pub type World {
   claim every method except [seat, corrupt] {
     every side: Side { @is_honest(side) == (old self).is_honest(side) }
   }
+  claim every method except [seat, corrupt, withdraw] {
+    every side: Side { @has_withdrawn(side) == (old self).has_withdrawn(side) }
+  }
 
 // Nothing is undone: what was sent stays sent, what was held stays held, and terms don't change.
 pub spec fn World.follows(self, earlier: World) -> Bool {
@@ -63,6 +66,7 @@ pub spec fn World.follows(self, earlier: World) -> Bool {
           earlier.player(side) is :honest(before)
             and party.deal.text == before.deal.text
             and party.deal.exchange >= before.deal.exchange
+            and party.honors_withdrawal(before)
         }
     }
 }
@@ -132,6 +136,7 @@ pub fn World.new(
   claim result.initiator is :honest(party) and party.deal.text.value == initiator_text
   claim result.responder is :honest(party) and party.deal.text.value == responder_text
   claim result.settings == settings
+  claim every side: Side { not terms.has_withdrawn(result, side) }
   claim result.given.is_empty() and result.sent.is_empty()
 
   World {
@@ -193,6 +198,17 @@ pub fn World.withdraw(edit self, side: Side) {
 }
 
 pub fn World.time_out(edit self, side: Side) -> Envelope? {
+  // A withdrawn initiator goes straight to the arbiter, and asks to cancel unless it has signed.
+  claim if side == :initiator
+      and (old self).initiator is :honest(before)
+      and before.has_withdrawn
+      and before.stage().is_waiting {
+    result is some(sent)
+      and sent.to == :arbiter
+      and (sent.message == :single(:cancel_request(side, before.deal.exchange)))
+        != before.evidence.has(:signature(side, before.deal))
+  }
+
   // A party that's waiting spends a resend, or else has a request that the arbiter will answer.
   claim if (old self).player(side) is :honest(before) and before.stage().is_waiting {
     result is some(sent)
