@@ -29,3 +29,11 @@ printf 'contract "a deal"\nresends 100\nattempts 100\nlink bob to alice fails\n'
 test "$(grep -c "alice sends alice's promise" out)" = 10100
 test "$(grep -c "alice sends alice's cancel-request" out)" = 100
 test "$(tail -n 1 out)" = 'Neither holds a binding contract.'
+
+# A withdrawn Bob turns down every one of those, and a withdrawn Alice gives up the rest of them.
+largest='contract "a deal"\nresends 100\nattempts 100\nbob withdraws\n'
+printf "$largest" | "$PROGRAM" > out
+test "$(grep -c "no longer wanted" out)" = 10100
+test "$(tail -n 1 out)" = 'Neither holds a binding contract.'
+printf "${largest}wait 5s\nalice withdraws\n" | "$PROGRAM" > out
+test "$(grep -c "alice sends" out)" = 2
