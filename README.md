@@ -55,6 +55,24 @@ resends it at 32s, and the report ends with:
 
     Both hold a binding contract on "Alice sells Bob her bicycle for $80" from exchange 2.
 
+## Withdrawing
+**`PARTY withdraws`** makes an honest party back out for good. The line itself sends nothing. From then
+on, even after a restart, the party makes no new promise: Alice doesn't start or make an offer, and
+either party ignores a promise or an offer that it would have taken, since "it's no longer wanted". It's
+still honest and keeps its evidence, and the report says so:
+
+    bob is honest, has withdrawn, is released, and holds:
+
+Withdrawing doesn't take back a promise, so a party that's **waiting may still end up bound**:
+
+- Alice sends Bob nothing more. Her timer runs on, and then she asks the arbiter to cancel, whatever
+  resends she has left. She takes its answer, which is a completion if Bob asked first.
+- If Alice has already signed, she asks it to complete instead. Bob may hold the contract by then, and
+  a cancellation would leave her without it.
+- Only Alice may cancel, so an exchange that Bob is waiting in goes on as usual.
+
+Once a withdrawn party is released, or if it never promised, it can safely deal with someone else.
+
 ## Scripts
 ```
 # Bob takes Alice's signature, and never sends his own.
@@ -83,6 +101,7 @@ A PARTY is `alice` or `bob`, and a NODE is one of those or `arbiter`. A link goe
 | `NODE crashes` | It misses all that arrives until it restarts. |
 | `NODE crashes before sending` | When it next has a message to send, it saves its step and crashes. |
 | `NODE restarts` | It carries on from what it had saved. |
+| `PARTY withdraws` | It makes no new promise. It has to be up and honest, and can only do this once. |
 | `PARTY cheats` | From now on it keeps all that it receives, and sends only what the script says. |
 | `PARTY sends TOKEN to NODE` | A cheater sends a token of its own, or one that it has received. |
 | `PARTY sends TOKEN and TOKEN to NODE` | The same for two. That can make a request to complete, or an offer. |
@@ -98,7 +117,7 @@ contract and to be waiting. Those definitions call none of the program's code, w
 agree with them.
 
 **Of the protocol,** in each of the script's exchanges, for any texts and settings, whatever a cheater
-sends, whenever parties time out, and however messages are delayed, lost or repeated
+sends, whenever parties time out or withdraw, and however messages are delayed, lost or repeated
 (src/guarantees.stet, src/progress.stet, src/world.stet):
 
 - The arbiter never changes a ruling. A cancellation and a completion of one exchange are never both
@@ -114,18 +133,25 @@ sends, whenever parties time out, and however messages are delayed, lost or repe
 - Nobody holds or sends another's token unless it has been delivered to them, and the arbiter only
   rules on tokens that have been delivered to it. The one exception is that a cheater is handed all
   the tokens of exchanges that aren't the script's. A cheater can send anything that it holds. (5)
-- It takes a timeout or a cheater to send the arbiter anything. If both are honest and have the same
-  text, four messages that arrive in time bind both. So do the four that follow Alice's taking a
-  cancellation, if an attempt is left and Bob isn't still waiting in an earlier exchange than hers. (6)
+- It takes a timeout or a cheater to send the arbiter anything. If both are honest, have the same text
+  and haven't withdrawn, four messages that arrive in time bind both. So do the four that follow
+  Alice's taking a cancellation, if an attempt is left and Bob isn't still waiting in an earlier
+  exchange than hers. (6)
 - If a side is honest, there's at most one contract, counting all that anyone holds and all that the
   arbiter has completed in any of the script's exchanges. (7)
+- A party that has withdrawn, and stays honest, stays withdrawn and makes no new promise, and nobody
+  holds or sends a new one in its name. Once it isn't waiting, there's never a contract but one that it
+  already holds. (8)
+- A withdrawn Alice doesn't start, and answers no message. When she times out she goes straight to the
+  arbiter, and asks to cancel just if she hasn't signed.
 
 **Of the run that the command reports,** for any script that can be played (src/simulation.stet,
 src/main.stet):
 
 - No step loses a ruling or a token. A crash, a restart or a change to a link leaves what every node
-  has saved exactly as it was, including its count of resends. (1)
-- The settings in force are the script's.
+  has saved exactly as it was, including its count of resends and its withdrawal. (1, 8)
+- The settings in force are the script's. An honest side has withdrawn just if a line says so, and
+  from that line on. (8)
 - The network never invents or alters a message. (5)
 - A side is honest unless a line makes it cheat. If it's honest, nobody holds a contract on any text
   but the one that the script gave it. (3)
@@ -143,11 +169,12 @@ exchange or comes to an end, or that the program never panics.
 - Tested by generated stories, which are judged from their printed reports (src/stories.tests,
   src/audit.tests, src/conduct.tests):
   - An honest party times out, resends, answers and ignores exactly when it should, and every run
-    ends. So the number of resends, and exactly which offers Bob ignores, are only tested.
+    ends. So the number of resends, exactly which offers Bob ignores, the reason given for ignoring a
+    message, and that a withdrawal leaves the timer running as it was, are only tested.
   - Links delay, lose and repeat messages as the trace says, and a node that's down neither receives
     nor sends.
-  - The arbiter hears nothing, and both are bound, if both are honest, have the same text and get
-    every answer within 10s. So the timing in rule 6 is only tested.
+  - The arbiter hears nothing, and both are bound, if both are honest, have the same text, don't
+    withdraw and get every answer within 10s. So the timing in rule 6 is only tested.
   - The evidence, the rulings and the outcome in the report match its trace.
 - Tested on every pattern of losses among the first eight messages: the arbiter hears nothing if no
   more are lost than there are resends.
