@@ -1,0 +1,51 @@
+# Reviews
+
+## 2027-01-07, after "Let a party withdraw"
+**No bug found.**
+
+### What was tried
+- 100,000 random scripts of delays, losses, repeats, crashes, cheating, resends, attempts and
+  withdrawals, through the built program. Each report matched that of a separate model in Python, byte
+  for byte. In none was an honest party bound twice, to another text, or after it had withdrawn and
+  stopped waiting, and none that could reach the arbiter was left waiting or without the contract.
+- About 90 odd scripts: a byte order mark, CR, NUL, escapes and surrogates, `#` in a text, numbers at
+  and past their limits, cut-off lines and withdrawals that have to be refused. Also a missing file, a
+  folder, closed input and output, and the program's own report as a script.
+- Large scripts: a 20 MB text, 200,000 texts or exchanges, and 20,000 restarts with the longest waits.
+  Each took under a second. Question 5 has the slow case.
+- Two slips, planted in a scratch copy. With either, all 177 claims were still proved, and the tests
+  failed. In one, the line `alice withdraws` sent her first promise. In the other, a withdrawn Alice
+  answered Bob's promise by repeating her own.
+
+### For the owner to decide
+README.md or NOTES.md names each of these, but each could hurt a user. Every script begins with
+`contract "c"`, and a `/` separates its lines.
+
+1. **Should a withdrawn Alice complete a contract whose signature never left her?** This is the worst
+   case of the open question in NOTES.md. `wait 1s / alice crashes before sending / wait 1s /
+   bob crashes / alice restarts / alice withdraws` ends with Alice bound by her own request, while Bob
+   is down and has never seen her signature. Point 3 of the ticket has her ask to cancel. But after a
+   restart she can't tell whether the signature went out, and if it did, canceling would break SPEC.md.
+2. **Should a withdrawal that comes too late be refused, or be marked in the trace?**
+   `wait 1s / bob withdraws` ends with both bound, since Bob signs 2s after he has withdrawn. And with
+   `wait 1s / alice withdraws / bob cheats / wait 5s / bob sends alice's promise and bob's promise to
+   arbiter`, Alice is bound without having signed, since she doesn't ask to cancel until 10s. Both
+   follow the ticket. A party that sells to someone else as soon as it withdraws may sell twice.
+3. **Should the report say when a token isn't from one of the script's exchanges?** After
+   `alice withdraws / bob cheats / bob sends alice's promise from exchange 2 and bob's promise from
+   exchange 2 to arbiter`, Bob holds "arbiter's completion from exchange 2", though Alice never
+   promised. The outcome is "Neither holds a binding contract", with no word on why that completion
+   doesn't count. Someone who only forgot `attempts 2` could take this for a successful forgery.
+4. **Should the wait between requests to the arbiter stop doubling?** With `bob crashes /
+   arbiter crashes / wait 86400s / arbiter restarts / wait 86400s`, the arbiter is back after a day,
+   and Alice waits 21 hours more before she asks it again.
+5. **Is the cost of a long text acceptable?** With `resends 100 / attempts 100 / link bob to alice
+   fails`, a contract of 400 KB takes 21s. With both settings at 100, if Alice `reads` a 40 KB text
+   that isn't the contract's, the report is 815 MB.
+6. **Should a lone CR in a comment be a mistake?** `contract "c" # sale`, a CR and `bob cheats` is read
+   as one line, so Bob stays honest, with no warning.
+7. **Should the report escape invisible characters?** With `bob reads "c\u200b"`, Bob ignores Alice's
+   promise as "on a different text". Wherever the report quotes his text, it looks just like hers.
+
+The owner has already settled one more, which was tried again: a cheating Alice can hold both a
+cancellation and a binding contract (examples/cancel-then-sign.txt).
