@@ -112,52 +112,60 @@ text. End a token with `from exchange 7` if it isn't from exchange 1. The script
 to `attempts`, and a cheater is assumed to hold every token of all the others.
 
 ## What's proved
-The rules are numbered as in NOTES.md. src/terms.stet says what it is to hold a token, to hold a
-contract and to be waiting. Those definitions call none of the program's code, which is proved to
-agree with them.
+The numbers in brackets are those of the rules in NOTES.md. Two limits apply to all of them:
 
-**Of the protocol,** in each of the script's exchanges, for any texts and settings, whatever a cheater
-sends, whenever parties time out or withdraw, and however messages are delayed, lost or repeated
-(src/guarantees.stet, src/progress.stet, src/world.stet):
+- **Honest means honest to the end.** A side that cheats later gives up what's promised to it here. An
+  Alice who takes a cancellation and then cheats can still swap signatures with Bob, and that contract
+  binds. So a cancellation alone doesn't show that there's no contract.
+- **Only the script's own exchanges count,** which are 1 to `attempts`. A cheater is handed every token
+  of the others, and none of those makes a contract.
+
+**Of the protocol,** for any texts and settings, whatever a cheater sends, whenever parties time out or
+withdraw, and however messages are delayed, lost or repeated (src/guarantees.stet, src/progress.stet,
+src/world.stet):
 
 - The arbiter never changes a ruling. A cancellation and a completion of one exchange are never both
   held, or both sent. (1)
-- If either side holds a binding contract, an honest side holds it too once one of its requests has
-  reached the arbiter and the answer has come back. Anything may happen while those are on their
-  way. (2)
+- If either side holds a binding contract, an honest side gets it too by asking the arbiter about that
+  exchange. The request has to arrive and the answer has to come back, but anything may happen while
+  they're on their way. (2)
 - The arbiter refuses promises over different texts. If a side is honest, nobody holds a contract on
   any text but the one that it promised. (3)
-- Each timeout of a waiting party spends a resend, or asks the arbiter if none is left. That round trip
-  ends its wait in that exchange, with a contract or a cancellation. Once an honest side holds a
-  cancellation, nobody holds or gets a contract in that exchange. (4)
+- When a waiting party times out, it spends a resend, or asks the arbiter if it has none left. The
+  arbiter's answer ends its wait in that exchange, with a contract or a cancellation. Once an honest
+  side holds a cancellation, nobody holds or gets a contract in that exchange. (4)
 - Nobody holds or sends another's token unless it has been delivered to them, and the arbiter only
-  rules on tokens that have been delivered to it. The one exception is that a cheater is handed all
-  the tokens of exchanges that aren't the script's. A cheater can send anything that it holds. (5)
-- It takes a timeout or a cheater to send the arbiter anything. If both are honest, have the same text
-  and haven't withdrawn, four messages that arrive in time bind both. So do the four that follow
-  Alice's taking a cancellation, if an attempt is left and Bob isn't still waiting in an earlier
-  exchange than hers. (6)
-- If a side is honest, there's at most one contract, counting all that anyone holds and all that the
-  arbiter has completed in any of the script's exchanges. (7)
-- A party that has withdrawn, and stays honest, stays withdrawn and makes no new promise, and nobody
-  holds or sends a new one in its name. Once it isn't waiting, there's never a contract but one that it
-  already holds. (8)
-- A withdrawn Alice doesn't start, and answers no message. When she times out she goes straight to the
-  arbiter, and asks to cancel just if she hasn't signed.
+  rules on tokens that have been delivered to it. A cheater can send anything that it holds. (5)
+- It takes a timeout or a cheater to send the arbiter anything. (6)
+- Two honest parties who have the same text and haven't withdrawn are both bound by the four messages,
+  if those arrive with nothing else happening in between. That goes for a later attempt too, unless
+  Bob is still waiting in an exchange before the one that was just canceled. (6)
+- If a side is honest, there's at most one contract in all the exchanges together, counting any that
+  the arbiter has completed without anyone hearing of it. (7)
+- An honest party that has withdrawn stays withdrawn and makes no new promise, and nobody holds or sends
+  a new one in its name. Once it has stopped waiting, or if it never promised, no contract can appear
+  that it doesn't already hold. (8)
+- When a withdrawn Alice times out, she goes straight to the arbiter. She asks it to complete if she has
+  signed, and to cancel if she hasn't. Her own rules never have her start or answer a message, but that
+  the program sends Bob nothing more for her is only tested.
 
 **Of the run that the command reports,** for any script that can be played (src/simulation.stet,
 src/main.stet):
 
 - No step loses a ruling or a token. A crash, a restart or a change to a link leaves what every node
   has saved exactly as it was, including its count of resends and its withdrawal. (1, 8)
-- The settings in force are the script's. An honest side has withdrawn just if a line says so, and
-  from that line on. (8)
+- The parties have the script's settings. That they resend as often as those say is only tested.
+- An honest side has withdrawn once its `withdraws` line has been played, and not before. That the line
+  itself promises and sends nothing is only tested. (8)
 - The network never invents or alters a message. (5)
 - A side is honest unless a line makes it cheat. If it's honest, nobody holds a contract on any text
   but the one that the script gave it. (3)
 - Until the script ends, an honest party that's up and waiting always has a timer running. (4)
 - If the run ends with an honest party and the arbiter up, and both links between them working, then
   that party isn't waiting, and it holds any contract that the other side holds. (2, 4)
+
+src/terms.stet says what it is to hold a token, to hold a contract and to be waiting. Those definitions
+call none of the program's code, which is proved to agree with them.
 
 **Where the proofs stop.** They assume that tokens can't be forged, and that a node saves each step
 whole before it sends and never loses what it saved. There's no real disk or cryptography. They begin
