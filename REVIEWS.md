@@ -49,3 +49,47 @@ README.md or NOTES.md names each of these, but each could hurt a user. Every scr
 
 The owner has already settled one more, which was tried again: a cheating Alice can hold both a
 cancellation and a binding contract (examples/cancel-then-sign.txt).
+
+## 2027-01-07, a second look
+**No bug found.** This review looked where the one above didn't, and didn't check "What's proved" again.
+
+### What was tried
+- The tickets' "gives today's report", against builds of the commits before them: 15,000 random scripts
+  with no withdrawal, and 15,000 with no setting either. The reports, errors and exit codes were the
+  same. The 16 given cases also pass through the built program.
+- Every script of up to five lines, from 14 waits, withdrawals, crashes before sending, restarts and
+  link faults, with `resends 1` and `attempts 2`: about 150,000, counting those that are refused. No
+  withdrawn party made a new promise, a withdrawn Alice sent Bob nothing, and each outcome agreed with
+  the parties' states.
+- Changes that mustn't matter, on about 13,000 scripts each. Splitting every `wait` in two, adding tabs,
+  comments and CR LF, and using a text that looks like a statement or an outcome changed only the quoted
+  text. A last `wait 100000s` changed nobody's evidence, no ruling and no outcome.
+- One text with every Unicode character, both escaped and raw. The two spellings were the same text,
+  which was read back exactly from the report, with no raw control character or direction override.
+- Scripts meant to be slow: 200,000 contracts between two cheaters, rulings, messages arriving in
+  reverse order, or texts that differ only in the middle. Each took under 2s. Also `resends 100` and
+  `attempts 100` with links that take 0s or 4294967295s, and exchange numbers at the ends of their range.
+- A script reached through a link, a broken link, a loop of links, a slow named pipe and `/dev/stdin`.
+  Also UTF-16, the same script twice, a file name that isn't UTF-8, a report added to its own script,
+  pipes that don't block, and an output file that reaches its size limit.
+
+### For the owner to decide
+These add to the seven above, and are written the same way. Each follows README.md and NOTES.md.
+
+8. **Should a restart put off a withdrawn Alice's request to cancel?** `wait 1s / alice withdraws` ends
+   with both released. Add `wait 1s / alice crashes / alice restarts`, and both are bound, though she
+   never signed, was down for no time and Bob is honest. The restart moves her timeout from 10s to 12s,
+   so his request gets there first. Unlike question 2, this takes no cheater and no late withdrawal.
+9. **Should a Bob whom the arbiter has bound still answer Alice's signature?** With `link alice to
+   arbiter fails / wait 1s / link alice to bob takes 12s`, only Bob holds the contract. He ignores her
+   signature at 14s, though both are honest and his link to her works. She's bound, and has nothing to
+   show for it until she can reach the arbiter. SPEC.md promises her no more than that.
+10. **Should one lost offer be able to waste every later attempt?** Take `attempts 100 / link bob to
+    arbiter fails / link bob to alice fails / wait 2s / link bob to alice works / link alice to bob
+    fails / wait 11s / link alice to bob works`. From 13s on, the two willing parties' links both work.
+    But Bob, still waiting in exchange 1, ignores 98 offers, the arbiter cancels all 100 exchanges, and
+    there's no contract. That's point 6 of "Ride out a bad network", but against that ticket's aim.
+11. **Should the trace show a `crashes before sending` that's dropped?** With `bob crashes before
+    sending / bob crashes / bob restarts`, Bob sends both his messages, and the report has no sign of
+    the first line. Giving that line twice in a row makes one crash, also with no warning. Someone could
+    believe that they had tried a fault that never happened.
