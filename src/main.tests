@@ -987,3 +987,165 @@ test "a withdrawn party that cheats is a cheater like any other" {
   expect report_of("{opening}alice withdraws\n{cheating}").replace("   1s  alice withdraws\n", "")
     == report_of(opening + cheating)
 }
+
+test "a restart doesn't let bob bind an alice who withdrew in time" {
+  source = """
+    contract "A bicycle for $80"
+    wait 1s
+    alice withdraws
+    wait 1s
+    alice crashes
+    alice restarts
+    """
+  expect report_of(source) == """
+    Contract "A bicycle for $80"
+
+       0s  alice sends alice's promise to bob
+       1s  bob receives alice's promise
+       1s  bob sends bob's promise to alice
+       1s  alice withdraws
+       1s  alice times out
+       1s  alice sends alice's cancel-request to arbiter
+       2s  alice receives bob's promise, and ignores it: it isn't expected now
+       2s  arbiter receives alice's cancel-request
+       2s  arbiter sends arbiter's cancellation to alice
+       2s  alice crashes
+       2s  alice restarts
+       2s  alice times out
+       2s  alice sends alice's cancel-request to arbiter
+       3s  alice receives arbiter's cancellation
+       3s  arbiter receives alice's cancel-request
+       3s  arbiter sends arbiter's cancellation to alice
+       4s  alice receives arbiter's cancellation, and ignores it: it isn't expected now
+      11s  bob times out
+      11s  bob sends alice's promise and bob's promise to arbiter
+      12s  arbiter receives alice's promise and bob's promise
+      12s  arbiter sends arbiter's cancellation to bob
+      13s  bob receives arbiter's cancellation
+
+    alice is honest, has withdrawn, is released, and holds:
+      alice's promise
+      alice's cancel-request
+      arbiter's cancellation
+
+    bob is honest, is released, and holds:
+      alice's promise
+      bob's promise
+      arbiter's cancellation
+
+    arbiter has issued:
+      arbiter's cancellation
+
+    Neither holds a binding contract.
+
+    """
+}
+
+test "an alice who withdraws just after a restart asks to cancel at once" {
+  source = """
+    contract "A bicycle for $80"
+    link bob to alice takes 5s
+    wait 2s
+    alice crashes
+    alice restarts
+    alice withdraws
+    """
+  expect report_of(source) == """
+    Contract "A bicycle for $80"
+
+       0s  link bob to alice takes 5s
+       0s  alice sends alice's promise to bob
+       1s  bob receives alice's promise
+       1s  bob sends bob's promise to alice
+       2s  alice crashes
+       2s  alice restarts
+       2s  alice withdraws
+       2s  alice times out
+       2s  alice sends alice's cancel-request to arbiter
+       3s  arbiter receives alice's cancel-request
+       3s  arbiter sends arbiter's cancellation to alice
+       4s  alice receives arbiter's cancellation
+       6s  alice receives bob's promise, and ignores it: it isn't expected now
+      11s  bob times out
+      11s  bob sends alice's promise and bob's promise to arbiter
+      12s  arbiter receives alice's promise and bob's promise
+      12s  arbiter sends arbiter's cancellation to bob
+      13s  bob receives arbiter's cancellation
+
+    alice is honest, has withdrawn, is released, and holds:
+      alice's promise
+      alice's cancel-request
+      arbiter's cancellation
+
+    bob is honest, is released, and holds:
+      alice's promise
+      bob's promise
+      arbiter's cancellation
+
+    arbiter has issued:
+      arbiter's cancellation
+
+    Neither holds a binding contract.
+
+    """
+}
+
+test "a withdrawn alice asks to cancel after each restart, even if she has asked before" {
+  source = """
+    contract "A bicycle for $80"
+    wait 1s
+    alice withdraws
+    alice crashes
+    wait 3s
+    arbiter crashes
+    alice restarts
+    wait 2s
+    alice crashes
+    arbiter restarts
+    alice restarts
+    """
+  expect report_of(source) == """
+    Contract "A bicycle for $80"
+
+       0s  alice sends alice's promise to bob
+       1s  bob receives alice's promise
+       1s  bob sends bob's promise to alice
+       1s  alice withdraws
+       1s  alice crashes
+       2s  alice is down, and misses bob's promise
+       4s  arbiter crashes
+       4s  alice restarts
+       4s  alice times out
+       4s  alice sends alice's cancel-request to arbiter
+       5s  arbiter is down, and misses alice's cancel-request
+       6s  alice crashes
+       6s  arbiter restarts
+       6s  alice restarts
+       6s  alice times out
+       6s  alice sends alice's cancel-request to arbiter
+       7s  arbiter receives alice's cancel-request
+       7s  arbiter sends arbiter's cancellation to alice
+       8s  alice receives arbiter's cancellation
+      11s  bob times out
+      11s  bob sends alice's promise and bob's promise to arbiter
+      12s  arbiter receives alice's promise and bob's promise
+      12s  arbiter sends arbiter's cancellation to bob
+      13s  bob receives arbiter's cancellation
+
+    alice is honest, has withdrawn, is released, and holds:
+      alice's promise
+      alice's cancel-request
+      arbiter's cancellation
+
+    bob is honest, is released, and holds:
+      alice's promise
+      bob's promise
+      arbiter's cancellation
+
+    arbiter has issued:
+      arbiter's cancellation
+
+    Neither holds a binding contract.
+
+    """
+}
