@@ -43,7 +43,7 @@ pub fn check_party(trace: [Line], rules: Rules, scripted: Int) -> Text? {
 
     if line.actor != rules.name { continue }
     if line.deed == "stops following the rules" { return none }
-    if line.deed == "withdraws" { model.has_withdrawn = true }
+    if line.deed == "withdraws" { model.withdraw(line.time) }
     if line.deed == "times out" {
       duty = model.time_out(line.time, may_ask_again: index < scripted)
     }
@@ -67,13 +67,22 @@ pub fn check_party(trace: [Line], rules: Rules, scripted: Int) -> Text? {
 fn Model.is_alice(self) -> Bool { @rules.name == "alice" }
 fn Model.is_waiting(self) -> Bool { @state is :promised | :canceling | :signed }
 
+fn Model.wants_out(self) -> Bool {
+  @is_alice() and @has_withdrawn and @is_waiting() and @state != :signed
+}
+
 fn Model.token(self, name: Str, exchange: Int) -> Text {
   "{name} on \"{@rules.text}\"{origin(exchange)}"
 }
 
 fn Model.set_timer(edit self, now: Int) {
   @patience = 10
-  @due = if @is_waiting() { now + 10 } else { none }
+  @due = if @wants_out() { now } else if @is_waiting() { now + 10 } else { none }
+}
+
+fn Model.withdraw(edit self, now: Int) {
+  @has_withdrawn = true
+  if @wants_out() { @set_timer(now) }
 }
 
 fn Model.stop(edit self, state: State) -> Duty? {

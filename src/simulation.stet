@@ -91,6 +91,31 @@ pub spec fn Simulation.has_timers(self) -> Bool {
   }
 }
 
+// The initiator is up and waiting, and has withdrawn without signing.
+spec fn Simulation.wants_out(self) -> Bool {
+  @world.initiator is :honest(party)
+    and party.has_withdrawn
+    and terms.is_waiting(@world, :initiator)
+    and not party.evidence.has(:signature(:initiator, party.deal))
+    and not @down.has(:party(:initiator))
+}
+
+// It wants out, and hasn't yet asked to cancel.
+spec fn Simulation.has_yet_to_ask(self) -> Bool {
+  @wants_out()
+    and @world.initiator is :honest(party)
+    and not party.evidence.has(:cancel_request(:initiator, party.deal.exchange))
+}
+
+spec fn Simulation.is_due_by(self, moment: Int) -> Bool {
+  @timers.get(:initiator) is some(timer) and timer.due <= moment
+}
+
+// An initiator that has yet to ask times out before the clock moves on.
+pub spec fn Simulation.is_prompt(self) -> Bool {
+  if @has_yet_to_ask() { @is_due_by(@now) }
+}
+
 // The party and the arbiter are up, and the links between them work both ways.
 pub spec fn Simulation.can_reach_arbiter(self, side: Side) -> Bool {
   not @down.has(:party(side))
@@ -125,7 +150,7 @@ spec fn is_help(world: World, envelope: Envelope, side: Side) -> Bool {
 // The initiator starts when the clock first runs, so that faults can be set up before then.
 pub fn Simulation.new(take world: World) -> Simulation {
   claim identical(result.world, world)
-  claim result.has_timers()
+  claim result.has_timers() and result.is_prompt()
 
   var simulation = Simulation { world }
   simulation.reset_timer(:initiator)
@@ -135,6 +160,16 @@ pub fn Simulation.new(take world: World) -> Simulation {
 
 pub fn Simulation.apply(edit self, action: Action) {
   claim if (old self).has_timers() { @has_timers() }
+
+  // An initiator that wants out is due at once when it withdraws or restarts. However short a wait
+  // is, it has asked to cancel by the end of it.
+  claim if (old self).is_prompt() {
+    @is_prompt() and if action is :wait(_) { not @has_yet_to_ask() }
+  }
+
+  claim if succeeds and action is :withdraw(:initiator) | :restart(:party(:initiator)) {
+    if @wants_out() { @is_due_by(@now) }
+  }
 
   // A side stays honest until the script says otherwise.
   claim every side: Side {
@@ -159,6 +194,7 @@ pub fn Simulation.apply(edit self, action: Action) {
       end = @now + seconds
       while @next_time() is some(time) and time <= end {
         invariant if (old self).has_timers() { @has_timers() }
+        invariant if (old self).is_prompt() and @has_yet_to_ask() { @is_due_by(old @now) }
         invariant every side: Side { @world.is_honest(side) == (old @world).is_honest(side) }
         invariant every side: Side {
           @world.has_withdrawn(side) == (old @world).has_withdrawn(side)

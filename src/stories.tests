@@ -351,6 +351,24 @@ test "whenever a party withdraws, and whichever link fails then, both are bound 
   expect not story.printed.contains("Only") and not story.printed.contains("waiting")
 }
 
+// Bob first asks the arbiter at 11s, so Alice is in time if she withdraws before then.
+test "an alice who withdraws in time isn't bound, whenever she restarts" {
+  withdrawal = each(0..=10)
+  restarts = [each(0..=12), each(0..=12)]
+  var simulation = agreed()
+  simulation.apply(:link(to_alice, :cut))
+  for second in 0..=12 {
+    simulation.apply(:wait(if second == 0 { 0 } else { 1 }))
+    if second == withdrawal { simulation.apply(:withdraw(:initiator)) }
+    if restarts.has(second) {
+      simulation.apply(:crash(:party(:initiator)))
+      simulation.apply(:restart(:party(:initiator)))
+    }
+  }
+
+  expect conclude(simulation, :untouched).printed.ends_with("\nNeither holds a binding contract.\n")
+}
+
 // Anything goes that can't make an answer late. A round trip takes at most 10s, of which
 // `to_bob_limit` is for the way to Bob, and a party that crashes is back before it misses anything.
 fn any_harmless_actions(edit rng: random.Rng, to_bob_limit: u32) -> List<Action> {
