@@ -20,6 +20,8 @@ Rules 1 to 6 hold in every one of the script's exchanges.
    exchanges yields a contract that anyone holds or the arbiter completes.
 8. A party that has withdrawn, and stays honest, never promises in another exchange, even after a
    restart.
+9. A withdrawn Alice who is up, waiting and hasn't signed never lets time pass before she first asks
+   to cancel.
 
 ## Other rules that a user would notice
 - A cancellation voids no signatures. It only says that the arbiter will never complete that exchange.
@@ -58,9 +60,12 @@ Rules 1 to 6 hold in every one of the script's exchanges.
   party is cheating, is down or has already withdrawn, and the first of those that applies is reported.
 - A withdrawn party makes no new promise: Alice doesn't start, and makes no offer. It ignores a promise
   or an offer that it would otherwise have taken as "no longer wanted". Any other reason comes first.
-- A withdrawn Alice sends Bob nothing more, though a link may still repeat what she sent before. Her
-  timer runs on, and she then goes to the arbiter whatever resends she had left. She asks it to cancel,
-  or to complete if she has signed, even if a crash or the link kept that signature from Bob.
+- A withdrawn Alice sends Bob nothing more, though a link may still repeat what she sent before. When
+  she times out, she goes to the arbiter whatever resends she had left. She asks it to cancel, or to
+  complete if she has signed, even if a crash or the link kept that signature from Bob.
+- If she's waiting and hasn't signed, she times out as soon as the clock runs after her withdrawal, and
+  after each restart, even if she has already asked to cancel. Unanswered, she asks again after 20s,
+  then 40s, and so on. A withdrawal leaves Bob's timer, or that of an Alice who has signed, as it was.
 - An exchange that a withdrawn Bob is waiting in goes on: he resends, signs and asks to complete.
 - So a party that withdraws while it's waiting may still end up bound. That includes an Alice who
   hasn't signed, if Bob's request reaches the arbiter before hers.
@@ -69,7 +74,8 @@ Rules 1 to 6 hold in every one of the script's exchanges.
 - Any other pair of tokens "isn't expected now" by an honest party, whatever its text or exchange.
 - An honest party keeps its earlier evidence, but its state goes by its current exchange, and it ignores
   a single token of any other. A new exchange has fresh resends and timers.
-- A party waits twice as long before each new request to the arbiter. A restart sets that back to 10s.
+- A party waits twice as long before each new request to the arbiter. A restart sets that back to 10s,
+  or to no wait at all for a withdrawn Alice who hasn't signed.
 - After a script's last line, the parties go on using their resends and attempts, and each asks the
   arbiter at most once more in each exchange. If that gets no answer, it's reported as still waiting.
 - The outcome has a line for each contract, lowest exchange first, and names any exchange but the first.

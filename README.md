@@ -65,10 +65,11 @@ still honest and keeps its evidence, and the report says so:
 
 Withdrawing doesn't take back a promise, so a party that's **waiting may still end up bound**:
 
-- Alice sends Bob nothing more. Her timer runs on, and then she asks the arbiter to cancel, whatever
-  resends she has left. She takes its answer, which is a completion if Bob asked first.
-- If Alice has already signed, she asks it to complete instead. Bob may hold the contract by then, and
-  a cancellation would leave her without it.
+- Alice sends Bob nothing more. She times out as soon as the clock runs, and again after each restart,
+  and asks the arbiter to cancel, whatever resends she has left. Unanswered, she asks again after 20s,
+  then 40s, and so on. She takes its answer, which is a completion if Bob's request got there first.
+- If Alice has already signed, her timer runs on, and then she asks it to complete instead. Bob may hold
+  the contract by then, and a cancellation would leave her without it.
 - Only Alice may cancel, so an exchange that Bob is waiting in goes on as usual.
 
 Once a withdrawn party is released, or if it never promised, it can safely deal with someone else.
@@ -178,7 +179,7 @@ exchange or comes to an end, or that the program never panics.
   src/audit.tests, src/conduct.tests):
   - An honest party times out, resends, answers and ignores exactly when it should, and every run
     ends. So the number of resends, exactly which offers Bob ignores, the reason given for ignoring a
-    message, and that a withdrawal leaves the timer running as it was, are only tested.
+    message, and that a withdrawal leaves Bob's timer, or a signed Alice's, as it was, are only tested.
   - Links delay, lose and repeat messages as the trace says, and a node that's down neither receives
     nor sends.
   - The arbiter hears nothing, and both are bound, if both are honest, have the same text, don't

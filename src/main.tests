@@ -695,14 +695,14 @@ test "a withdrawn alice cancels, whatever resends and attempts she has left" {
        1s  bob receives alice's promise
        1s  bob sends bob's promise to alice
        1s  alice withdraws
-       2s  alice receives bob's promise, and ignores it: it's no longer wanted
-      10s  alice times out
-      10s  alice sends alice's cancel-request to arbiter
-      11s  arbiter receives alice's cancel-request
-      11s  arbiter sends arbiter's cancellation to alice
+       1s  alice times out
+       1s  alice sends alice's cancel-request to arbiter
+       2s  alice receives bob's promise, and ignores it: it isn't expected now
+       2s  arbiter receives alice's cancel-request
+       2s  arbiter sends arbiter's cancellation to alice
+       3s  alice receives arbiter's cancellation
       11s  bob times out
       11s  bob sends bob's promise to alice
-      12s  alice receives arbiter's cancellation
       12s  alice receives bob's promise, and ignores it: it isn't expected now
       21s  bob times out
       21s  bob sends bob's promise to alice
@@ -874,15 +874,15 @@ test "a withdrawn alice calls off a later exchange, and asks again if no answer 
       23s  bob is down, and misses alice's promise from exchange 2 and arbiter's cancellation
       25s  alice withdraws
       25s  link alice to arbiter fails
-      32s  alice times out
-      32s  alice sends alice's cancel-request from exchange 2 to arbiter
-      32s  the link loses alice's cancel-request from exchange 2
+      25s  alice times out
+      25s  alice sends alice's cancel-request from exchange 2 to arbiter
+      25s  the link loses alice's cancel-request from exchange 2
       35s  link alice to arbiter works
-      52s  alice times out
-      52s  alice sends alice's cancel-request from exchange 2 to arbiter
-      53s  arbiter receives alice's cancel-request from exchange 2
-      53s  arbiter sends arbiter's cancellation from exchange 2 to alice
-      54s  alice receives arbiter's cancellation from exchange 2
+      45s  alice times out
+      45s  alice sends alice's cancel-request from exchange 2 to arbiter
+      46s  arbiter receives alice's cancel-request from exchange 2
+      46s  arbiter sends arbiter's cancellation from exchange 2 to alice
+      47s  alice receives arbiter's cancellation from exchange 2
 
     alice is honest, has withdrawn, is released, and holds:
       alice's promise
@@ -1148,4 +1148,21 @@ test "a withdrawn alice asks to cancel after each restart, even if she has asked
     Neither holds a binding contract.
 
     """
+}
+
+test "a message that's due when alice withdraws arrives before she times out" {
+  played = report_of("""
+    contract "a deal"
+    link bob to alice fails
+    wait 1s
+    link bob to alice works
+    link bob to alice takes 0s
+    link bob to alice repeats
+    alice withdraws
+    """)
+  expect played.contains("""
+       1s  alice withdraws
+       1s  alice receives bob's promise, and ignores it: it's no longer wanted
+       1s  alice times out
+    """)
 }

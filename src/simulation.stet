@@ -314,13 +314,20 @@ fn Simulation.reset_timer(edit self, side: Side) {
   claim if terms.is_waiting(@world, side) { @timers.has(side) }
 
   stage = @world.stage(side)
-  if side == :initiator and stage == :idle and not @world.has_withdrawn(side) {
+  is_starting = side == :initiator and stage == :idle and not @world.has_withdrawn(side)
+  if is_starting or @is_backing_out(side) {
     @timers[side] = Timer { due: @now }
   } else if stage?.is_waiting == true {
     @timers[side] = Timer { due: @now + first_patience }
   } else {
     _ = @timers.swap_remove(side)
   }
+}
+
+// An initiator that has withdrawn without signing has nothing to wait for, and the responder can
+// bind it until its request to cancel reaches the arbiter.
+fn Simulation.is_backing_out(self, side: Side) -> Bool {
+  @world.has_withdrawn(side) and @world.stage(side) is some(:offered | :canceling)
 }
 
 fn Simulation.send(edit self, outgoing: Envelope?) {
@@ -386,12 +393,13 @@ fn Simulation.restart(edit self, node: Node) {
   @record(:restarted(node))
 }
 
-// The party's timer runs on.
+// Unless the party is backing out, its timer runs on.
 fn Simulation.withdraw(edit self, side: Side) {
   if not @world.is_honest(side) { fail Mistake.is_cheating(side) }
   @check_is_up(:party(side))
   if @world.has_withdrawn(side) { fail Mistake.has_withdrawn(side) }
   @world.withdraw(side)
+  if @is_backing_out(side) { @reset_timer(side) }
   @record(:withdrew(side))
 }
 

@@ -59,6 +59,17 @@ test "a party asks ever less often until the arbiter answers" {
   expect simulation.stages() == (:canceled, :idle)
 }
 
+test "a withdrawn initiator asks at once, even if it already has, and then ever less often" {
+  simulation = run([
+    link(alice, bob, :cut),
+    link(alice, :arbiter, :cut),
+    :wait(35),
+    :withdraw(:initiator),
+    :wait(100),
+  ])
+  expect simulation.timeouts(:initiator) == [10, 30, 35, 55, 95, 175]
+}
+
 test "a run ends even if the arbiter is never reached" {
   simulation = run([link(alice, bob, :cut), link(alice, :arbiter, :cut), :wait(u32.max_value())])
   expect simulation.stages() == (:canceling, :idle)

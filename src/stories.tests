@@ -107,6 +107,14 @@ fn conclude(
   }
 }
 
+// In a race, the other party's latest message is due again at the moment of the withdrawal.
+fn withdraw(edit simulation: Simulation, side: Side, is_racing: Bool) {
+  simulation.apply(:withdraw(side))
+  if not is_racing { return }
+  link = Link { from: :party(side.other()), to: :party(side) }
+  for fault in [Fault.mend, :delay(0), :repeat] { simulation.apply(:link(link, fault)) }
+}
+
 // Plays one story, and gives it each ending. The `quitters` may withdraw at any point.
 fn stories(
   seed: u64,
@@ -130,7 +138,7 @@ fn stories(
   for _ in 0..rng.below(60) {
     for side in quitters {
       if rng.below(10) == 0 {
-        simulation.apply(:withdraw(side)) catch _ {}
+        withdraw(edit simulation, side, is_racing: rng.below(3) == 0) catch _ {}
       }
     }
 
