@@ -1166,3 +1166,11 @@ test "a message that's due when alice withdraws arrives before she times out" {
        1s  alice times out
     """)
 }
+
+test "a lone carriage return can't hide a statement in a comment" with scenarios {
+  with_tool(() => {
+    input = "contract \"A bicycle for $80\"\nwait 2s # Bob has promised\rbob cheats\n"
+    expect run_command("", input)
+      == failure(1, "line 2: a carriage return has to be followed by a line feed")
+  })
+}
