@@ -17,6 +17,40 @@ test "comments and blank lines are skipped, but counted" {
     == Script { contract: Deal.new(1, "#1"), steps: [Step { line: 4, action: :wait(3) }] }
 }
 
+const line_ends: List<Text> = ["\n", "\r\n", "\r", "\r\r\n", "\n\r"]
+
+// An editor starts a new line at each of those, so a user sees every statement here.
+test "every statement is read however lines end, or else the script is refused" {
+  var source = `contract "a deal"`, lines = List<Int>()
+  for _ in 0..2 {
+    source += each("", " ", " # A note.") + each(line_ends)
+    lines.push(1 + source.count("\n"))
+    source += "bob cheats"
+  }
+
+  source += each([""] + line_ends)
+  (before, after) = source.replace("\r\n", "\n").cut('\r')
+  if after is none {
+    expect parse(source).steps.map(step => step.line) == lines
+  } else {
+    expect_carriage_return(source, line: 1 + before.count("\n"))
+  }
+}
+
+fn expect_carriage_return(source: Str, line: Int) {
+  expect parse(source) fails ScriptError { .. }
+  _ = parse(source) catch e {
+    expect e.line == line and e.message.contains("carriage return")
+  }
+}
+
+test "a lone carriage return is reported wherever it is, whatever else is wrong with its line" {
+  line = each(`bob reads "x" # A note.`, `bob reads "x`, "dance", `contract "a"`, "")
+  at = each(0..=line.size)
+  opening = each("", "# A sale.\r\n", "contract \"a deal\"\n\n")
+  expect_carriage_return("{opening}{line[..at]}\r{line[at..]}", line: 1 + opening.count("\n"))
+}
+
 test "any text can be a contract" (text: Text) {
   expect parse("contract {json.quote(text)}").contract.text.value == text
 }
