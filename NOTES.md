@@ -22,6 +22,7 @@ Rules 1 to 6 hold in every one of the script's exchanges.
    restart.
 9. A withdrawn Alice who is up, waiting and hasn't signed never lets time pass before she first asks
    to cancel.
+10. No statement is silently dropped.
 
 ## Other rules that a user would notice
 - A cancellation voids no signatures. It only says that the arbiter will never complete that exchange.
@@ -94,5 +95,7 @@ Rules 1 to 6 hold in every one of the script's exchanges.
   own. A cheater never turns honest again.
 - An attempt to forge a token shows in the trace, and sends nothing. A line that can't be played, such
   as restarting a running node, is a mistake in the script, and no report is printed.
-- A script is UTF-8, and its lines end in LF or CR LF. A lone CR doesn't end a line or a comment.
+- A script is UTF-8, and its lines end in LF or CR LF. A CR that no LF follows is a mistake
+  wherever it is, and is reported before anything else that's wrong with its line. Lines are counted by
+  LFs. A script that isn't UTF-8 is refused as that, before any of its lines is read.
 - A time in a script is a whole number of seconds, up to 4294967295.

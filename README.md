@@ -86,6 +86,8 @@ runs. A message takes 1s, and a party times out after 10s. After the last line, 
 nothing more can happen: the parties use their resends and attempts, and each asks the arbiter at most
 once more in each exchange. There are more scripts in examples/.
 
+A line ends in LF or CR LF. Any other carriage return is a mistake, even in a comment.
+
 A PARTY is `alice` or `bob`, and a NODE is one of those or `arbiter`. A link goes one way.
 
 | Line | What it does |
@@ -190,6 +192,8 @@ exchange or comes to an end, or that the program never panics.
 - Tested on generated texts: a text is read exactly as it's spelled or else refused, so different
   texts stay different, and every text in a report can be read back exactly. The proofs of rule 3
   begin with the texts that were read.
+- Tested on mixes of comments and line ends: every statement is read, or else the script is refused at
+  its first lone carriage return. (10)
 - Tested by examples: reading scripts, that each line has the effect in the table above, which lines
   are refused, the report's wording, the memory that a long report takes and the exit codes.
 - Checked on every call: a cheater only sends tokens that it holds, which the proof of rule 5 relies

@@ -27,6 +27,12 @@ pub fn parse(source: Str) -> Script {
   var parsed: Script? = none
   for index, text in source.lines() {
     line = index + 1
+
+    // An editor may show what follows as a new line, though here it could be part of a comment.
+    if text.has('\r') {
+      fail ScriptError { line, message: "a carriage return has to be followed by a line feed" }
+    }
+
     {
       words = split_words(text)
       if words.is_empty() { continue }
