@@ -22,7 +22,7 @@ Rules 1 to 6 hold in every one of the script's exchanges.
    restart.
 9. A withdrawn Alice who is up, waiting and hasn't signed never lets time pass before she first asks
    to cancel.
-10. No statement is silently dropped.
+10. No statement is silently dropped, and a note never changes the trace, the evidence or the outcome.
 
 ## Other rules that a user would notice
 - A cancellation voids no signatures. It only says that the arbiter will never complete that exchange.
@@ -84,7 +84,8 @@ Rules 1 to 6 hold in every one of the script's exchanges.
 - When things are due at the same moment, messages arrive first, in the order they were sent. Then the
   initiator times out, and then the responder.
 - A change to a link doesn't affect the messages that are already on it.
-- A crash takes the place of a `crashes before sending` that hasn't happened yet.
+- A crash takes the place of a `crashes before sending` that hasn't happened yet. One that's given
+  while its node already has one waiting does nothing, so it's the later line that gets a note.
 - The outcome only says "so far" while an honest party is waiting.
 - A cheater is handed every token of the exchanges that aren't the script's, even ones that the arbiter
   never issued. So a report can show both a cancellation and a completion from one of those.

@@ -114,6 +114,14 @@ A TOKEN is `PARTY's promise`, `PARTY's signature`, `PARTY's cancel-request`, `ar
 text. End a token with `from exchange 7` if it isn't from exchange 1. The script's own exchanges are 1
 to `attempts`, and a cheater is assumed to hold every token of all the others.
 
+## Reports
+A report has the trace, each side's evidence, the arbiter's rulings, any notes and then the outcome.
+
+Each `crashes before sending` that made no crash gets a note, in the order of their lines. A plain crash
+may have replaced it, or its node may have sent nothing more, or already had one waiting.
+
+    Note: the crash on line 2 never happened.
+
 ## What's proved
 The numbers in brackets are those of the rules in NOTES.md. Two limits apply to all of them:
 
@@ -194,6 +202,8 @@ exchange or comes to an end, or that the program never panics.
   begin with the texts that were read.
 - Tested on mixes of comments and line ends: every statement is read, or else the script is refused at
   its first lone carriage return. (10)
+- Tested on generated scripts: each `crashes before sending` makes a crash or gets a note, and without
+  the noted lines the rest of the report is the same. (10)
 - Tested by examples: reading scripts, that each line has the effect in the table above, which lines
   are refused, the report's wording, the memory that a long report takes and the exit codes.
 - Checked on every call: a cheater only sends tokens that it holds, which the proof of rule 5 relies

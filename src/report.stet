@@ -17,6 +17,8 @@ pub fn write<E>(simulation: Simulation, contract: Str, add: fn(Str) fails E) {
   var lines = List<Text>()
   for side in Side.all { lines += [""] + holdings(simulation.world, side, contract) }
   lines += [""] + rulings(simulation.world, contract)
+  noted = notes(simulation)
+  if not noted.is_empty() { lines += [""] + noted }
   lines += [""] + outcome(simulation.world)
   for line in lines { add("{line}\n") }
 }
@@ -130,6 +132,13 @@ fn rulings(world: World, contract: Str) -> List<Text> {
 fn listing(heading: Str, items: [Text]) -> List<Text> {
   if items.is_empty() { return ["{heading} nothing."] }
   ["{heading}:"] + items.map(item => "  {item}")
+}
+
+// Says where the story isn't what its script may have meant.
+fn notes(simulation: Simulation) -> List<Text> {
+  simulation.unmade_crashes.keys()
+    .sorted()
+    .map(line => "Note: the crash on line {line} never happened.")
 }
 
 // There's a line for each contract, lowest exchange first. It takes two cheaters to make more than

@@ -22,7 +22,8 @@ pub type Action =
   | wait(u32)
   | link(Link, Fault)
   | crash(Node)
-  | crash_before_sending(Node)  // It saves its next step, and crashes before it sends the message.
+  // It saves its next step, and crashes before it sends the message. `line` is in the script.
+  | crash_before_sending(Node, line: Int)
   | restart(Node)
   | withdraw(Side)
   | cheat(Side)
@@ -60,7 +61,9 @@ pub type Simulation {
   pub readonly world: World,
   pub readonly trace: List<Entry> = [],
   pub readonly down: Set<Node> = Set(),
-  about_to_crash: Set<Node> = Set(),
+  // The lines that asked for a crash before sending, and haven't made one.
+  pub readonly unmade_crashes: Set<Int> = Set(),
+  about_to_crash: Map<Node, Int> = Map(),  // with the line that asked first
   now: Int = 0,
   links: Map<Link, LinkState> = Map(),
   in_flight: Heap<Flight> = Heap(),
@@ -185,7 +188,7 @@ pub fn Simulation.apply(edit self, action: Action) {
   }
 
   // A fault by itself gives nobody anything, and takes nothing away.
-  claim if action is :link(_, _) | :crash(_) | :crash_before_sending(_) | :restart(_) {
+  claim if action is :link(_, _) | :crash(_) | :crash_before_sending(_, _) | :restart(_) {
     identical(@world, old @world)
   }
 
@@ -210,9 +213,10 @@ pub fn Simulation.apply(edit self, action: Action) {
       @check_is_up(node)
       @crash(node, unsent: none)
     }
-    :crash_before_sending(node) => {
+    :crash_before_sending(node, line) => {
       @check_is_up(node)
-      @about_to_crash.add(node)
+      @unmade_crashes.add(line)
+      if not @about_to_crash.has(node) { @about_to_crash[node] = line }
     }
     :restart(node) => @restart(node)
     :withdraw(side) => @withdraw(side)
@@ -343,7 +347,11 @@ fn Simulation.send(edit self, outgoing: Envelope?) {
   }
 
   envelope = outgoing else return
-  if @about_to_crash.has(envelope.from) { return @crash(envelope.from, envelope.message) }
+  if @about_to_crash.get(envelope.from) is some(line) {
+    @unmade_crashes.swap_remove(line)
+    return @crash(envelope.from, envelope.message)
+  }
+
   @record(:sent(envelope))
   @carry(envelope)
 }
@@ -382,7 +390,7 @@ fn Simulation.check_is_up(self, node: Node) {
 // A node keeps what it has saved, which is all that the World has of it. It loses its timer.
 fn Simulation.crash(edit self, node: Node, unsent: Message?) {
   @down.add(node)
-  @about_to_crash.swap_remove(node)
+  _ = @about_to_crash.swap_remove(node)
   if node is :party(side) { _ = @timers.swap_remove(side) }
   @record(:crashed(node, unsent))
 }
