@@ -45,6 +45,31 @@ pub fn exchange_of(token: Str) -> Int {
   number.to_int() else panic("an exchange has a number")
 }
 
+// Every exchange that the trace names and that isn't the script's has one note, lowest first. The
+// notes are the paragraph before the outcome, and those on crashes begin it.
+pub fn check_notes(printed: Str, trace: [Line], attempts: Int) {
+  var others = Set<Int>()
+  for line in trace {
+    for words in line.deed.split_text(" from exchange ")[1..] {
+      exchange = words.cut(' ').0.trim_suffix(",").to_int() else panic("an exchange has a number")
+      if not (1 <= exchange <= attempts) { others.add(exchange) }
+    }
+  }
+
+  var notes = ""
+  for line in printed.lines() {
+    if line.starts_with("Note: the crash") { notes += "{line}\n" }
+  }
+
+  for exchange in others.keys().sorted() {
+    notes += "Note: exchange {exchange} isn't one of this script's, so its tokens make no contract.\n"
+  }
+
+  expect printed.count("Note: ") == notes.count("Note: ")
+  paragraphs = printed.split_text("\n\n")
+  if notes != "" { expect "{paragraphs[paragraphs.size - 2]}\n" == notes }
+}
+
 // A node only sends another's token after receiving it, unless it's a cheater that's replaying
 // an exchange that isn't the script's. Returns the tokens that it should end up with, whatever
 // crashes it had.

@@ -185,6 +185,7 @@ fn judge(story: Story) {
   }
 
   audit.check_links(trace)
+  audit.check_notes(printed, trace, attempts)
   issued =
     audit.check_tokens(trace, "arbiter", attempts).filter(token => token.starts_with("arbiter's"))
   expect Set.of(listed(paragraph(printed, "arbiter has issued"))) == issued
@@ -267,6 +268,8 @@ test "the stories reach the cases that matter" {
     "it's from another exchange",
     "arbiter crashes before sending arbiter's completion",
     "bob sends arbiter's completion",
+    "never happened.\nNote: exchange 0 isn't",
+    "make no contract.\nNote: exchange 2 isn't",
   ] {
     expect all.contains(phrase)
   }
