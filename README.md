@@ -122,6 +122,11 @@ may have replaced it, or its node may have sent nothing more, or already had one
 
     Note: the crash on line 2 never happened.
 
+After those, so does each exchange that a token in the trace is from and that isn't the script's, lowest
+first. If it was meant to count, raise `attempts`.
+
+    Note: exchange 2 isn't one of this script's, so its tokens make no contract.
+
 ## What's proved
 The numbers in brackets are those of the rules in NOTES.md. Two limits apply to all of them:
 
@@ -194,7 +199,7 @@ exchange or comes to an end, or that the program never panics.
     nor sends.
   - The arbiter hears nothing, and both are bound, if both are honest, have the same text, don't
     withdraw and get every answer within 10s. So the timing in rule 6 is only tested.
-  - The evidence, the rulings and the outcome in the report match its trace.
+  - The evidence, the rulings, the notes on exchanges and the outcome in the report match its trace.
 - Tested on every pattern of losses among the first eight messages: the arbiter hears nothing if no
   more are lost than there are resends.
 - Tested on generated texts: a text is read exactly as it's spelled or else refused, so different

@@ -307,6 +307,8 @@ test "two cheaters' contracts get a line each, lowest exchange first" {
   expect played.ends_with("""
     arbiter has issued nothing.
 
+    Note: exchange 4 isn't one of this script's, so its tokens make no contract.
+
     Only alice holds a binding contract on "c". bob cheated, and isn't owed a copy.
     Only alice holds a binding contract on "b". bob cheated, and isn't owed a copy.
     Only bob holds a binding contract on "a" from exchange 2. alice cheated, and isn't owed a copy.
@@ -1321,4 +1323,24 @@ test "each exchange in the trace that isn't the script's gets a note" {
     Neither holds a binding contract.
 
     """
+}
+
+test "an exchange is noted even if its token was never sent, unless attempts reach it" {
+  played = report_of("""
+    contract "a deal"
+    attempts 2
+    bob cheats
+    bob sends bob's promise from exchange 2 to arbiter
+    bob crashes before sending
+    bob sends bob's promise from exchange 3 and bob's promise from exchange -1 to arbiter
+    """)
+  expect played.ends_with("""
+      arbiter's cancellation from exchange 2
+
+    Note: exchange -1 isn't one of this script's, so its tokens make no contract.
+    Note: exchange 3 isn't one of this script's, so its tokens make no contract.
+
+    Neither holds a binding contract.
+
+    """)
 }

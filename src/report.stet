@@ -136,9 +136,37 @@ fn listing(heading: Str, items: [Text]) -> List<Text> {
 
 // Says where the story isn't what its script may have meant.
 fn notes(simulation: Simulation) -> List<Text> {
-  simulation.unmade_crashes.keys()
-    .sorted()
-    .map(line => "Note: the crash on line {line} never happened.")
+  var lines = List<Text>()
+  for line in simulation.unmade_crashes.keys().sorted() {
+    lines.push("Note: the crash on line {line} never happened.")
+  }
+
+  for exchange in other_exchanges(simulation) {
+    lines.push(
+      "Note: exchange {exchange} isn't one of this script's, so its tokens make no contract."
+    )
+  }
+
+  lines
+}
+
+// The exchanges that the trace names and that aren't the script's, lowest first.
+fn other_exchanges(simulation: Simulation) -> List<Int> {
+  var exchanges = Set<Int>()
+  for entry in simulation.trace {
+    for token in tokens_named(entry.event) { exchanges.add(token.exchange()) }
+  }
+
+  exchanges.keys().filter(exchange => not simulation.world.settings.covers(exchange)).sorted()
+}
+
+fn tokens_named(event: Event) -> List<Token> {
+  match event {
+    :sent(sent) | :lost(sent) | :delivered(sent, _) | :missed(sent) => sent.message.tokens()
+    :crashed(_, unsent) => unsent?.tokens() else []
+    :failed_to_forge(_, token) => [token]
+    :link_changed(_, _) | :timed_out(_) | :restarted(_) | :withdrew(_) | :began_cheating(_) => []
+  }
 }
 
 // There's a line for each contract, lowest exchange first. It takes two cheaters to make more than
