@@ -99,6 +99,47 @@ test "every character is shown safely, and can be read back" {
   expect is_exact
 }
 
+// As README.md lists them.
+const unseen_ranges =
+  "00A0 00AD 034F 1680 180E 2000-200D 202F 205F-206F 3000 3164 FE00-FE0F FEFF E0000-E01EF"
+
+fn unseen_chars() -> Set<Char> {
+  var chars = Set<Char>()
+  for range in unseen_ranges.words() {
+    ends = range.split('-').map(digits => u32(digits.parse_digits(16) else panic("not hex")))
+    for code in ends[0]..=ends[ends.size - 1] {
+      chars.add(Char.of(code) else panic("no character"))
+    }
+  }
+
+  chars
+}
+
+test "a character is escaped just if it's unseen or unsafe, and only one kind of space isn't" {
+  plane = u32(each(0..=16))
+  unseen = unseen_chars()
+  var plain = ""
+  for code in plane << 16..(plane + 1) << 16 {
+    char = Char.of(code) else continue
+    if unseen.has(char) or char.is_unsafe_to_print() or char is '"' | '\\' {
+      expect quoted("{char}").is_ascii() and quoted("{char}").starts_with("\"\\")
+    } else {
+      expect char == ' ' or not char.is_space()
+      plain.push_char(char)
+    }
+  }
+
+  is_unchanged = quoted(plain) == "\"{plain}\""
+  expect is_unchanged
+}
+
+test "no part of a report prints an unseen character" {
+  text = unseen_chars().map(char => "{char}").join("")
+  var simulation = Simulation.new(World.new(text, text))
+  simulation.finish()
+  expect whole_report(simulation, "another {text}").is_ascii()
+}
+
 test "every text in a report can be read back" (middle: Text) {
   heading = "1{middle}"
   signed = "2{middle}"
