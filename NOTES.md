@@ -23,6 +23,7 @@ Rules 1 to 6 hold in every one of the script's exchanges.
 9. A withdrawn Alice who is up, waiting and hasn't signed never lets time pass before she first asks
    to cancel.
 10. No statement is silently dropped, and a note never changes the trace, the evidence or the outcome.
+11. Every text in a report can be read back exactly.
 
 ## Other rules that a user would notice
 - A cancellation voids no signatures. It only says that the arbiter will never complete that exchange.
@@ -41,8 +42,6 @@ Rules 1 to 6 hold in every one of the script's exchanges.
   With both settings at 100, one failed link makes 20,000 messages, and 400 KB then takes about 25s.
 - Texts are compared byte for byte, once their escapes have been read. A text with half of a surrogate
   pair, such as a lone `\ud83d`, is a mistake in the script.
-- The report quotes a text as a script would, with control characters and direction marks escaped.
-  Letters that only look alike, and other invisible characters, are printed as they are.
 - `resends N` (0 to 100) and `attempts N` (1 to 100) may each come once, after any `reads` lines and
   before the other statements. N is plain digits. A `reads` after a setting is reported at the `reads`.
 - A party that times out resends its latest message to the other and waits 10s, up to `resends` times

@@ -127,6 +127,11 @@ first. If it was meant to count, raise `attempts`.
 
     Note: exchange 2 isn't one of this script's, so its tokens make no contract.
 
+A text is quoted as a script would give it. Control characters and direction marks are escaped, as in
+`"c\u200f"`, and so are these invisible characters and odd spaces: U+00A0, 00AD, 034F, 1680, 180E,
+2000–200D, 202F, 205F–206F, 3000, 3164, FE00–FE0F, FEFF and E0000–E01EF. Others print as they are,
+**including look-alikes,** so a text with a Cyrillic "с" still looks like one with a Latin "c".
+
 ## What's proved
 The numbers in brackets are those of the rules in NOTES.md. Two limits apply to all of them:
 
@@ -204,7 +209,8 @@ exchange or comes to an end, or that the program never panics.
   more are lost than there are resends.
 - Tested on generated texts: a text is read exactly as it's spelled or else refused, so different
   texts stay different, and every text in a report can be read back exactly. The proofs of rule 3
-  begin with the texts that were read.
+  begin with the texts that were read. (11)
+- Tested on every character: which ones a report escapes.
 - Tested on mixes of comments and line ends: every statement is read, or else the script is refused at
   its first lone carriage return. (10)
 - Tested on generated scripts: each `crashes before sending` makes a crash or gets a note, and without
