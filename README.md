@@ -182,6 +182,10 @@ src/main.stet):
 - A side is honest unless a line makes it cheat. If it's honest, nobody holds a contract on any text
   but the one that the script gave it. (3)
 - Until the script ends, an honest party that's up and waiting always has a timer running. (4)
+- An Alice who is up and waiting, and has withdrawn without signing, is due to time out at once after
+  her withdrawal and after each restart. If she has yet to ask to cancel, she's due at once after every
+  line, and no `wait`, even of 0s, ends with her still in that state. That the trace shows her request
+  at that very moment, and when she asks again, are only tested. (9)
 - If the run ends with an honest party and the arbiter up, and both links between them working, then
   that party isn't waiting, and it holds any contract that the other side holds. (2, 4)
 
@@ -191,7 +195,7 @@ call none of the program's code, which is proved to agree with them.
 **Where the proofs stop.** They assume that tokens can't be forged, and that a node saves each step
 whole before it sends and never loses what it saved. There's no real disk or cryptography. They begin
 after the script has been read, and end before the report is put into words. They don't say when
-anything happens, which nodes are down, which messages are lost, that the run ever starts the
+anything else happens, which nodes are down, which messages are lost, that the run ever starts the
 exchange or comes to an end, or that the program never panics.
 
 ## What's only tested or checked

@@ -119,6 +119,14 @@ pub spec fn Simulation.is_prompt(self) -> Bool {
   if @has_yet_to_ask() { @is_due_by(@now) }
 }
 
+// An initiator that has yet to ask already had, and its timeout hasn't been put off.
+spec fn Simulation.is_as_prompt_as(self, earlier: Simulation) -> Bool {
+  if @has_yet_to_ask() {
+    earlier.has_yet_to_ask()
+      and (@timers.get(:initiator) == earlier.timers.get(:initiator) or @is_due_by(@now))
+  }
+}
+
 // The party and the arbiter are up, and the links between them work both ways.
 pub spec fn Simulation.can_reach_arbiter(self, side: Side) -> Bool {
   not @down.has(:party(side))
@@ -247,6 +255,7 @@ pub fn Simulation.finish(edit self) {
 
 fn Simulation.next_time(self) -> Int? {
   claim (result is none) == (@timers.is_empty() and @in_flight.is_empty())
+  claim if @timers.get(:initiator) is some(timer) { result is some(time) and time <= timer.due }
 
   var times = @timers.map((_, timer) => timer.due)
   if @in_flight.peek() is some(flight) { times.push(flight.arrival) }
@@ -255,6 +264,7 @@ fn Simulation.next_time(self) -> Int? {
 
 // Takes one step that's due. Messages go before timers, and the initiator before the responder.
 fn Simulation.advance(edit self, time: Int, may_retry: Bool) {
+  claim @now == time and @is_as_prompt_as(old self)
   claim if may_retry and (old self).has_timers() { @has_timers() }
   claim every party: Side {
     if (old self).is_served(party) { @is_served(party) }
@@ -273,6 +283,7 @@ fn arrives_first(a: Flight, b: Flight) -> Bool { (a.arrival, a.sequence) < (b.ar
 fn Simulation.arrive(edit self, envelope: Envelope) {
   proved require @world.sent.has(envelope)
 
+  claim @is_as_prompt_as(old self)
   claim if (old self).has_timers() { @has_timers() }
   claim every party: Side {
     if (old self).is_served(party) or is_help(old @world, envelope, party) { @is_served(party) }
@@ -280,12 +291,14 @@ fn Simulation.arrive(edit self, envelope: Envelope) {
 
   if @down.has(envelope.to) { return @record(:missed(envelope)) }
   delivery = @world.deliver(envelope)
+  prove if @has_yet_to_ask() { (old self).has_yet_to_ask() }
   @record(:delivered(envelope, delivery.effect))
   if envelope.to is :party(side) and delivery.effect == :kept { @reset_timer(side) }
   @send(delivery.reply)
 }
 
 fn Simulation.wake(edit self, side: Side, may_retry: Bool) {
+  claim @is_as_prompt_as(old self)
   claim if may_retry and (old self).has_timers() { @has_timers() }
   claim every party: Side {
     if (old self).is_served(party) { @is_served(party) }
@@ -314,8 +327,9 @@ fn Simulation.wake(edit self, side: Side, may_retry: Bool) {
 
 fn Simulation.reset_timer(edit self, side: Side) {
   claim identical(self, Simulation { ..old self, timers: @timers })
-  claim @timers.has(side.other()) == (old @timers).has(side.other())
+  claim @timers.get(side.other()) == (old @timers).get(side.other())
   claim if terms.is_waiting(@world, side) { @timers.has(side) }
+  claim if side == :initiator and @wants_out() { @is_due_by(@now) }
 
   stage = @world.stage(side)
   is_starting = side == :initiator and stage == :idle and not @world.has_withdrawn(side)
@@ -338,6 +352,11 @@ fn Simulation.send(edit self, outgoing: Envelope?) {
   proved require if outgoing is some(envelope) { @world.sent.has(envelope) }
 
   claim identical(@world, old @world)
+  claim if not @down.has(:party(:initiator)) {
+    not (old @down).has(:party(:initiator))
+      and @timers.get(:initiator) == (old @timers).get(:initiator)
+  }
+
   claim if (old self).has_timers() { @has_timers() }
   claim every party: Side {
     if (old self).is_served(party)
