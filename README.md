@@ -130,7 +130,8 @@ first. If it was meant to count, raise `attempts`.
 A text is quoted as a script would give it. Control characters and direction marks are escaped, as in
 `"c\u200f"`, and so are these invisible characters and odd spaces: U+00A0, 00AD, 034F, 1680, 180E,
 2000–200D, 202F, 205F–206F, 3000, 3164, FE00–FE0F, FEFF and E0000–E01EF. Others print as they are,
-**including look-alikes,** so a text with a Cyrillic "с" still looks like one with a Latin "c".
+**including look-alikes** and a few rarer invisible ones. So a text with a Cyrillic "с" still looks like
+one with a Latin "c".
 
 ## What's proved
 The numbers in brackets are those of the rules in NOTES.md. Two limits apply to all of them:

@@ -12,7 +12,7 @@ pub fn of_node(node: Node) -> Str {
 }
 
 // Writes a text as a script could, so that it can be read back exactly, but can't break a line of
-// the report, control the terminal or hide a difference from another text.
+// the report, control the terminal or hide a character that `is_unseen` lists.
 pub fn quoted(text: Str) -> Text {
   var shown = ""
   for char in json.quote(text).chars {
@@ -26,13 +26,8 @@ pub fn quoted(text: Str) -> Text {
   shown
 }
 
-// These show as nothing, or as a plain space.
-table is_unseen(char: Char) -> Bool {
-  '\u{a0}' or '\u{1680}' or '\u{202f}' or '\u{3000}' => true  // spaces
-  '\u{2000}'..='\u{200d}'   => true  // more spaces, and joiners
-  '\u{205f}'..='\u{206f}'   => true  // a space, and format controls
-  '\u{ad}' or '\u{34f}' or '\u{180e}' or '\u{3164}' or '\u{feff}' => true  // fillers and hints
-  '\u{fe00}'..='\u{fe0f}'   => true  // variation selectors
-  '\u{e0000}'..='\u{e01ef}' => true  // tags, and more selectors
-  else                      => false
+// These show as nothing, or as a plain space. README.md lists them in this order.
+fn is_unseen(char: Char) -> Bool {
+  Int(char) is 0xa0 | 0xad | 0x34f | 0x1680 | 0x180e | 0x2000..=0x200d | 0x202f | 0x205f..=0x206f
+    or Int(char) is 0x3000 | 0x3164 | 0xfe00..=0xfe0f | 0xfeff | 0xe0000..=0xe01ef
 }
