@@ -37,3 +37,23 @@ test "$(grep -c "no longer wanted" out)" = 10100
 test "$(tail -n 1 out)" = 'Neither holds a binding contract.'
 printf "${largest}wait 5s\nalice withdraws\n" | "$PROGRAM" > out
 test "$(grep -c "alice sends" out)" = 2
+
+# She asks to cancel after each of many restarts, and every line that can have a note gets one.
+awk 'BEGIN {
+  print "contract \"a deal\"\nwait 1s\narbiter crashes\nalice withdraws\nbob cheats"
+  for (i = 50001; i > 1; i--) {
+    print "alice crashes before sending\nalice crashes\nalice restarts\nwait 1s"
+    print "bob sends bob\047s promise from exchange " i " to alice"
+  }
+}' | "$PROGRAM" > out
+test "$(grep -c "alice sends alice's cancel-request" out)" = 50001
+test "$(grep -c '^Note: the crash' out)" = 50000
+test "$(grep -c '^Note: exchange' out)" = 50000
+
+# A long text is all invisible.
+awk 'BEGIN {
+  printf "contract \""
+  for (i = 0; i < 500000; i++) printf "\342\200\213"
+  print "\""
+}' | "$PROGRAM" > out
+test "$(tail -n 1 out | tr -cd '\\' | wc -c)" -eq 500000
