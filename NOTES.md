@@ -1,11 +1,10 @@
 # Notes
 
 ## Open questions about the spec
-- **What should Alice do if she withdraws after she has signed?** The ticket "Let a party withdraw"
-  has her ask to cancel any exchange that she's waiting in. That would break rule 2: Bob may already
-  hold her signature, and so the contract, and a cancellation would leave her without it for good. So
-  in that one case she asks the arbiter to complete, and ends up bound. She still sends Bob nothing
-  more. Should such a late withdrawal be a mistake in the script instead?
+- **Should other line separators be mistakes too, as a lone CR is?** Some editors start a new line at
+  U+0085, U+2028, U+2029, a form feed or a vertical tab. After `#`, what follows one of those is still
+  part of the comment, so it could look like a statement and not be played. They're accepted, since the
+  ticket "Five answers that mislead" only names the CR.
 
 ## Rules that must always hold
 Rules 1 to 6 hold in every one of the script's exchanges.
@@ -62,7 +61,8 @@ Rules 1 to 6 hold in every one of the script's exchanges.
   or an offer that it would otherwise have taken as "no longer wanted". Any other reason comes first.
 - A withdrawn Alice sends Bob nothing more, though a link may still repeat what she sent before. When
   she times out, she goes to the arbiter whatever resends she had left. She asks it to cancel, or to
-  complete if she has signed, even if a crash or the link kept that signature from Bob.
+  complete if she has signed, even if a crash or the link kept that signature from Bob. She can't tell
+  whether he holds the contract, and if he does, a cancellation would break rule 2.
 - If she's waiting and hasn't signed, she times out as soon as the clock runs after her withdrawal, and
   after each restart, even if she has already asked to cancel. Unanswered, she asks again after 20s,
   then 40s, and so on. A withdrawal leaves Bob's timer, or that of an Alice who has signed, as it was.

@@ -17,7 +17,7 @@
   failed. In one, the line `alice withdraws` sent her first promise. In the other, a withdrawn Alice
   answered Bob's promise by repeating her own.
 
-### For the owner to decide
+### Questions for the owner, all since closed
 README.md or NOTES.md names each of these, but each could hurt a user. Every script begins with
 `contract "c"`, and a `/` separates its lines.
 
@@ -73,7 +73,7 @@ cancellation and a binding contract (examples/cancel-then-sign.txt).
   Also UTF-16, the same script twice, a file name that isn't UTF-8, a report added to its own script,
   pipes that don't block, and an output file that reaches its size limit.
 
-### For the owner to decide
+### Questions for the owner, all since closed
 These add to the seven above, and are written the same way. Each follows README.md and NOTES.md.
 
 8. **Should a restart put off a withdrawn Alice's request to cancel?** `wait 1s / alice withdraws` ends
@@ -93,3 +93,21 @@ These add to the seven above, and are written the same way. Each follows README.
     sending / bob crashes / bob restarts`, Bob sends both his messages, and the report has no sign of
     the first line. Giving that line twice in a row makes one crash, also with no warning. Someone could
     believe that they had tried a fault that never happened.
+
+## 2027-01-07, the owner's answers
+The ticket "Five answers that mislead" closed all eleven questions. README.md and NOTES.md have the rules.
+
+**Settled as built:**
+- 1: An Alice who withdraws after signing asks to complete, even if her signature never left her.
+- 2: A late withdrawal is accepted, and may end with that party bound.
+- 4: The wait between requests keeps doubling.
+- 5: A long text's cost stays a stated limit.
+- 9: A Bob whom the arbiter has bound never signs.
+- 10: A waiting Bob leaves his exchange only on its own cancellation.
+
+**Changed:**
+- 3 and 11: The report notes an exchange that isn't the script's, and a crash that never happened.
+- 6: A lone CR is a mistake in the script.
+- 7: The report escapes the invisible characters that README.md lists.
+- 8: A withdrawn Alice who hasn't signed asks to cancel at once, and again after each restart. That also
+  saves her in the second script of question 2.
