@@ -16,7 +16,8 @@ pub fn of_node(node: Node) -> Str {
 pub fn quoted(text: Str) -> Text {
   var shown = ""
   for char in json.quote(text).chars {
-    if char.is_unsafe_to_print() or is_unseen(char) {
+    // Most of a text is plain ASCII, and a long one may be quoted thousands of times.
+    if char is not ' '..='~' and (char.is_unsafe_to_print() or is_unseen(char)) {
       for unit in "{char}".to_utf16() { shown.add("\\u{Int(unit).hex(4)}") }
     } else {
       shown.push_char(char)
