@@ -86,7 +86,9 @@ runs. A message takes 1s, and a party times out after 10s. After the last line, 
 nothing more can happen: the parties use their resends and attempts, and each asks the arbiter at most
 once more in each exchange. There are more scripts in examples/.
 
-A line ends in LF or CR LF. Any other carriage return is a mistake, even in a comment.
+Only LF and CR LF end a line. Any other carriage return is a mistake, even in a comment. U+0085,
+U+2028, U+2029, a form feed or a vertical tab in a comment is part of that comment, even if your editor
+starts a new line there.
 
 A PARTY is `alice` or `bob`, and a NODE is one of those or `arbiter`. A link goes one way.
 
