@@ -66,6 +66,19 @@ fn report_of(source: Str) -> Text {
   printed
 }
 
+const cases = embed "../cases/"
+
+fn case_file(path: Str) -> Text {
+  (_, contents) = cases.first_where(file => file.0 == path) else panic("cases/ has no such file")
+  contents.utf8() else panic("a case is UTF-8")
+}
+
+// Plays cases/NAME.txt, and expects the whole of cases/NAME.report. After a change of wording,
+// cases/refresh.sh rewrites the reports.
+fn expect_case(name: Str) {
+  expect report_of(case_file("{name}.txt")) == case_file("{name}.report")
+}
+
 fn play_example(example: [u8]) -> Text { report_of(example.utf8_lossy()) }
 
 test "a slow promise releases both" {
@@ -197,97 +210,11 @@ test "a damaged script doesn't hang the program, or make it panic" (position: u1
 }
 
 test "a restart doesn't refill the resends, and one that a crash stopped is spent" {
-  source = """
-    contract "A bicycle for $80"
-    resends 2
-    link alice to bob fails
-    wait 10s
-    alice crashes before sending
-    wait 15s
-    alice restarts
-    """
-  expect report_of(source) == """
-    Contract "A bicycle for $80"
-
-       0s  link alice to bob fails
-       0s  alice sends alice's promise to bob
-       0s  the link loses alice's promise
-      10s  alice times out
-      10s  alice sends alice's promise to bob
-      10s  the link loses alice's promise
-      20s  alice times out
-      20s  alice crashes before sending alice's promise
-      25s  alice restarts
-      35s  alice times out
-      35s  alice sends alice's cancel-request to arbiter
-      36s  arbiter receives alice's cancel-request
-      36s  arbiter sends arbiter's cancellation to alice
-      37s  alice receives arbiter's cancellation
-
-    alice is honest, is released, and holds:
-      alice's promise
-      alice's cancel-request
-      arbiter's cancellation
-
-    bob is honest, hasn't promised, and holds nothing.
-
-    arbiter has issued:
-      arbiter's cancellation
-
-    Neither holds a binding contract.
-
-    """
+  expect_case("resends/restart")
 }
 
 test "bob answers a repeat of alice's signature while he has resends left" {
-  source = """
-    contract "A bicycle for $80"
-    resends 1
-    wait 2s
-    link bob to alice fails
-    wait 1s
-    link bob to alice works
-    wait 20s
-    link alice to bob repeats
-    """
-  expect report_of(source) == """
-    Contract "A bicycle for $80"
-
-       0s  alice sends alice's promise to bob
-       1s  bob receives alice's promise
-       1s  bob sends bob's promise to alice
-       2s  alice receives bob's promise
-       2s  alice sends alice's signature to bob
-       2s  link bob to alice fails
-       3s  bob receives alice's signature
-       3s  bob sends bob's signature to alice
-       3s  the link loses bob's signature
-       3s  link bob to alice works
-      12s  alice times out
-      12s  alice sends alice's signature to bob
-      13s  bob receives alice's signature
-      13s  bob sends bob's signature to alice
-      14s  alice receives bob's signature
-      23s  link alice to bob repeats
-      24s  bob receives alice's signature, and ignores it: it isn't expected now
-
-    alice is honest, is bound, and holds:
-      alice's promise
-      bob's promise
-      alice's signature
-      bob's signature
-
-    bob is honest, is bound, and holds:
-      alice's promise
-      bob's promise
-      alice's signature
-      bob's signature
-
-    arbiter has issued nothing.
-
-    Both hold a binding contract on "A bicycle for $80".
-
-    """
+  expect_case("resends/repeated-signature")
 }
 
 test "two cheaters' contracts get a line each, lowest exchange first" {
@@ -318,630 +245,45 @@ test "two cheaters' contracts get a line each, lowest exchange first" {
 }
 
 test "an offer releases a waiting bob before the arbiter does" {
-  source = """
-    contract "A bicycle for $80"
-    attempts 2
-    link bob to alice fails
-    wait 1s
-    link bob to alice works
-    """
-  expect report_of(source) == """
-    Contract "A bicycle for $80"
-
-       0s  link bob to alice fails
-       0s  alice sends alice's promise to bob
-       1s  bob receives alice's promise
-       1s  bob sends bob's promise to alice
-       1s  the link loses bob's promise
-       1s  link bob to alice works
-      10s  alice times out
-      10s  alice sends alice's cancel-request to arbiter
-      11s  arbiter receives alice's cancel-request
-      11s  arbiter sends arbiter's cancellation to alice
-      11s  bob times out
-      11s  bob sends alice's promise and bob's promise to arbiter
-      12s  alice receives arbiter's cancellation
-      12s  alice sends alice's promise from exchange 2 and arbiter's cancellation to bob
-      12s  arbiter receives alice's promise and bob's promise
-      12s  arbiter sends arbiter's cancellation to bob
-      13s  bob receives alice's promise from exchange 2 and arbiter's cancellation
-      13s  bob sends bob's promise from exchange 2 to alice
-      13s  bob receives arbiter's cancellation, and ignores it: it's from another exchange
-      14s  alice receives bob's promise from exchange 2
-      14s  alice sends alice's signature from exchange 2 to bob
-      15s  bob receives alice's signature from exchange 2
-      15s  bob sends bob's signature from exchange 2 to alice
-      16s  alice receives bob's signature from exchange 2
-
-    alice is honest, is bound, and holds:
-      alice's promise
-      alice's cancel-request
-      arbiter's cancellation
-      alice's promise from exchange 2
-      bob's promise from exchange 2
-      alice's signature from exchange 2
-      bob's signature from exchange 2
-
-    bob is honest, is bound, and holds:
-      alice's promise
-      bob's promise
-      alice's promise from exchange 2
-      arbiter's cancellation
-      bob's promise from exchange 2
-      alice's signature from exchange 2
-      bob's signature from exchange 2
-
-    arbiter has issued:
-      arbiter's cancellation
-
-    Both hold a binding contract on "A bicycle for $80" from exchange 2.
-
-    """
+  expect_case("attempts/waiting-bob")
 }
 
-test "a bob that was down joins a later exchange" {
-  source = """
-    contract "A bicycle for $80"
-    attempts 3
-    resends 1
-    bob crashes
-    wait 50s
-    bob restarts
-    """
-  expect report_of(source) == """
-    Contract "A bicycle for $80"
+test "a bob that was down joins a later exchange" { expect_case("attempts/bob-was-down") }
 
-       0s  bob crashes
-       0s  alice sends alice's promise to bob
-       1s  bob is down, and misses alice's promise
-      10s  alice times out
-      10s  alice sends alice's promise to bob
-      11s  bob is down, and misses alice's promise
-      20s  alice times out
-      20s  alice sends alice's cancel-request to arbiter
-      21s  arbiter receives alice's cancel-request
-      21s  arbiter sends arbiter's cancellation to alice
-      22s  alice receives arbiter's cancellation
-      22s  alice sends alice's promise from exchange 2 and arbiter's cancellation to bob
-      23s  bob is down, and misses alice's promise from exchange 2 and arbiter's cancellation
-      32s  alice times out
-      32s  alice sends alice's promise from exchange 2 and arbiter's cancellation to bob
-      33s  bob is down, and misses alice's promise from exchange 2 and arbiter's cancellation
-      42s  alice times out
-      42s  alice sends alice's cancel-request from exchange 2 to arbiter
-      43s  arbiter receives alice's cancel-request from exchange 2
-      43s  arbiter sends arbiter's cancellation from exchange 2 to alice
-      44s  alice receives arbiter's cancellation from exchange 2
-      44s  alice sends alice's promise from exchange 3 and arbiter's cancellation from exchange 2 to bob
-      45s  bob is down, and misses alice's promise from exchange 3 and arbiter's cancellation from exchange 2
-      50s  bob restarts
-      54s  alice times out
-      54s  alice sends alice's promise from exchange 3 and arbiter's cancellation from exchange 2 to bob
-      55s  bob receives alice's promise from exchange 3 and arbiter's cancellation from exchange 2
-      55s  bob sends bob's promise from exchange 3 to alice
-      56s  alice receives bob's promise from exchange 3
-      56s  alice sends alice's signature from exchange 3 to bob
-      57s  bob receives alice's signature from exchange 3
-      57s  bob sends bob's signature from exchange 3 to alice
-      58s  alice receives bob's signature from exchange 3
-
-    alice is honest, is bound, and holds:
-      alice's promise
-      alice's cancel-request
-      arbiter's cancellation
-      alice's promise from exchange 2
-      alice's cancel-request from exchange 2
-      arbiter's cancellation from exchange 2
-      alice's promise from exchange 3
-      bob's promise from exchange 3
-      alice's signature from exchange 3
-      bob's signature from exchange 3
-
-    bob is honest, is bound, and holds:
-      alice's promise from exchange 3
-      arbiter's cancellation from exchange 2
-      bob's promise from exchange 3
-      alice's signature from exchange 3
-      bob's signature from exchange 3
-
-    arbiter has issued:
-      arbiter's cancellation
-      arbiter's cancellation from exchange 2
-
-    Both hold a binding contract on "A bicycle for $80" from exchange 3.
-
-    """
-}
-
-test "a bob that's bound can't be bound again by an offer" {
-  source = """
-    contract "A bicycle for $80"
-    attempts 2
-    wait 1s
-    alice cheats
-    alice sends alice's cancel-request to arbiter
-    wait 2s
-    alice sends alice's signature to bob
-    alice sends alice's promise from exchange 2 and arbiter's cancellation to bob
-    """
-  expect report_of(source) == """
-    Contract "A bicycle for $80"
-
-       0s  alice sends alice's promise to bob
-       1s  bob receives alice's promise
-       1s  bob sends bob's promise to alice
-       1s  alice stops following the rules
-       1s  alice sends alice's cancel-request to arbiter
-       2s  alice receives bob's promise
-       2s  arbiter receives alice's cancel-request
-       2s  arbiter sends arbiter's cancellation to alice
-       3s  alice receives arbiter's cancellation
-       3s  alice sends alice's signature to bob
-       3s  alice sends alice's promise from exchange 2 and arbiter's cancellation to bob
-       4s  bob receives alice's signature
-       4s  bob sends bob's signature to alice
-       4s  bob receives alice's promise from exchange 2 and arbiter's cancellation, and ignores it: it isn't expected now
-       5s  alice receives bob's signature
-
-    alice is cheating, and holds:
-      alice's promise
-      bob's promise
-      arbiter's cancellation
-      bob's signature
-      anything that alice cares to sign
-
-    bob is honest, is bound, and holds:
-      alice's promise
-      bob's promise
-      alice's signature
-      bob's signature
-
-    arbiter has issued:
-      arbiter's cancellation
-
-    Both hold a binding contract on "A bicycle for $80".
-
-    """
-}
+test "a bob that's bound can't be bound again by an offer" { expect_case("attempts/bound-bob") }
 
 test "another exchange's cancellation doesn't make a waiting bob leave his own" {
-  source = """
-    contract "A bicycle for $80"
-    attempts 3
-    wait 1s
-    alice cheats
-    alice sends alice's promise from exchange 3 and arbiter's cancellation from exchange 2 to bob
-    alice sends alice's cancel-request from exchange 2 to arbiter
-    wait 2s
-    alice sends alice's promise from exchange 3 and arbiter's cancellation from exchange 2 to bob
-    alice sends alice's promise from exchange 2 to bob
-    """
-  expect report_of(source) == """
-    Contract "A bicycle for $80"
-
-       0s  alice sends alice's promise to bob
-       1s  bob receives alice's promise
-       1s  bob sends bob's promise to alice
-       1s  alice stops following the rules
-       1s  alice can't forge arbiter's cancellation from exchange 2, and sends nothing
-       1s  alice sends alice's cancel-request from exchange 2 to arbiter
-       2s  alice receives bob's promise
-       2s  arbiter receives alice's cancel-request from exchange 2
-       2s  arbiter sends arbiter's cancellation from exchange 2 to alice
-       3s  alice receives arbiter's cancellation from exchange 2
-       3s  alice sends alice's promise from exchange 3 and arbiter's cancellation from exchange 2 to bob
-       3s  alice sends alice's promise from exchange 2 to bob
-       4s  bob receives alice's promise from exchange 3 and arbiter's cancellation from exchange 2, and ignores it: it isn't expected now
-       4s  bob receives alice's promise from exchange 2, and ignores it: it's from another exchange
-      11s  bob times out
-      11s  bob sends alice's promise and bob's promise to arbiter
-      12s  arbiter receives alice's promise and bob's promise
-      12s  arbiter sends arbiter's completion to bob
-      13s  bob receives arbiter's completion
-
-    alice is cheating, and holds:
-      alice's promise
-      bob's promise
-      arbiter's cancellation from exchange 2
-      anything that alice cares to sign
-
-    bob is honest, is bound, and holds:
-      alice's promise
-      bob's promise
-      arbiter's completion
-
-    arbiter has issued:
-      arbiter's cancellation from exchange 2
-      arbiter's completion
-
-    Only bob holds a binding contract on "A bicycle for $80". alice cheated, and isn't owed a copy.
-
-    """
+  expect_case("attempts/wrong-cancellation")
 }
 
 test "a cheating bob can't revive the exchange that alice has left" {
-  source = """
-    contract "A bicycle for $80"
-    attempts 2
-    bob cheats
-    wait 13s
-    bob sends bob's promise to alice
-    bob sends alice's promise and bob's promise to arbiter
-    bob sends bob's promise from exchange 2 to alice
-    link alice to arbiter fails
-    """
-  expect report_of(source) == """
-    Contract "A bicycle for $80"
-
-       0s  bob stops following the rules
-       0s  alice sends alice's promise to bob
-       1s  bob receives alice's promise
-      10s  alice times out
-      10s  alice sends alice's cancel-request to arbiter
-      11s  arbiter receives alice's cancel-request
-      11s  arbiter sends arbiter's cancellation to alice
-      12s  alice receives arbiter's cancellation
-      12s  alice sends alice's promise from exchange 2 and arbiter's cancellation to bob
-      13s  bob receives alice's promise from exchange 2 and arbiter's cancellation
-      13s  bob sends bob's promise to alice
-      13s  bob sends alice's promise and bob's promise to arbiter
-      13s  bob sends bob's promise from exchange 2 to alice
-      13s  link alice to arbiter fails
-      14s  alice receives bob's promise, and ignores it: it's from another exchange
-      14s  arbiter receives alice's promise and bob's promise
-      14s  arbiter sends arbiter's cancellation to bob
-      14s  alice receives bob's promise from exchange 2
-      14s  alice sends alice's signature from exchange 2 to bob
-      15s  bob receives arbiter's cancellation
-      15s  bob receives alice's signature from exchange 2
-      24s  alice times out
-      24s  alice sends alice's promise from exchange 2 and bob's promise from exchange 2 to arbiter
-      24s  the link loses alice's promise from exchange 2 and bob's promise from exchange 2
-
-    alice is honest, is still waiting, and holds:
-      alice's promise
-      alice's cancel-request
-      arbiter's cancellation
-      alice's promise from exchange 2
-      bob's promise from exchange 2
-      alice's signature from exchange 2
-
-    bob is cheating, and holds:
-      alice's promise
-      alice's promise from exchange 2
-      arbiter's cancellation
-      alice's signature from exchange 2
-      anything that bob cares to sign
-
-    arbiter has issued:
-      arbiter's cancellation
-
-    Only bob holds a binding contract on "A bicycle for $80" from exchange 2. alice will get it on reaching the arbiter.
-
-    """
+  expect_case("attempts/no-revival")
 }
 
 test "an alice who withdraws first never starts, even after a restart" {
-  source = """
-    contract "A bicycle for $80"
-    alice withdraws
-    alice crashes
-    wait 5s
-    alice restarts
-    """
-  expect report_of(source) == """
-    Contract "A bicycle for $80"
-
-       0s  alice withdraws
-       0s  alice crashes
-       5s  alice restarts
-
-    alice is honest, has withdrawn, hasn't promised, and holds nothing.
-
-    bob is honest, hasn't promised, and holds nothing.
-
-    arbiter has issued nothing.
-
-    Neither holds a binding contract.
-
-    """
+  expect_case("withdrawals/alice-first")
 }
 
 test "a bob who withdraws first never promises, even after a restart" {
-  source = """
-    contract "A bicycle for $80"
-    bob withdraws
-    bob crashes
-    bob restarts
-    """
-  expect report_of(source) == """
-    Contract "A bicycle for $80"
-
-       0s  bob withdraws
-       0s  bob crashes
-       0s  bob restarts
-       0s  alice sends alice's promise to bob
-       1s  bob receives alice's promise, and ignores it: it's no longer wanted
-      10s  alice times out
-      10s  alice sends alice's cancel-request to arbiter
-      11s  arbiter receives alice's cancel-request
-      11s  arbiter sends arbiter's cancellation to alice
-      12s  alice receives arbiter's cancellation
-
-    alice is honest, is released, and holds:
-      alice's promise
-      alice's cancel-request
-      arbiter's cancellation
-
-    bob is honest, has withdrawn, hasn't promised, and holds nothing.
-
-    arbiter has issued:
-      arbiter's cancellation
-
-    Neither holds a binding contract.
-
-    """
+  expect_case("withdrawals/bob-first")
 }
 
 test "a withdrawn alice cancels, whatever resends and attempts she has left" {
-  source = """
-    contract "A bicycle for $80"
-    resends 2
-    attempts 3
-    wait 1s
-    alice withdraws
-    """
-  expect report_of(source) == """
-    Contract "A bicycle for $80"
-
-       0s  alice sends alice's promise to bob
-       1s  bob receives alice's promise
-       1s  bob sends bob's promise to alice
-       1s  alice withdraws
-       1s  alice times out
-       1s  alice sends alice's cancel-request to arbiter
-       2s  alice receives bob's promise, and ignores it: it isn't expected now
-       2s  arbiter receives alice's cancel-request
-       2s  arbiter sends arbiter's cancellation to alice
-       3s  alice receives arbiter's cancellation
-      11s  bob times out
-      11s  bob sends bob's promise to alice
-      12s  alice receives bob's promise, and ignores it: it isn't expected now
-      21s  bob times out
-      21s  bob sends bob's promise to alice
-      22s  alice receives bob's promise, and ignores it: it isn't expected now
-      31s  bob times out
-      31s  bob sends alice's promise and bob's promise to arbiter
-      32s  arbiter receives alice's promise and bob's promise
-      32s  arbiter sends arbiter's cancellation to bob
-      33s  bob receives arbiter's cancellation
-
-    alice is honest, has withdrawn, is released, and holds:
-      alice's promise
-      alice's cancel-request
-      arbiter's cancellation
-
-    bob is honest, is released, and holds:
-      alice's promise
-      bob's promise
-      arbiter's cancellation
-
-    arbiter has issued:
-      arbiter's cancellation
-
-    Neither holds a binding contract.
-
-    """
+  expect_case("withdrawals/alice-cancels")
 }
 
-test "a released bob who withdraws takes no offer" {
-  source = """
-    contract "A bicycle for $80"
-    attempts 2
-    wait 1s
-    alice cheats
-    alice sends alice's cancel-request to arbiter
-    wait 20s
-    bob withdraws
-    alice sends alice's promise on "A bicycle for $90" from exchange 2 and arbiter's cancellation to bob
-    alice sends alice's promise from exchange 2 and arbiter's cancellation to bob
-    """
-  expect report_of(source) == """
-    Contract "A bicycle for $80"
-
-       0s  alice sends alice's promise to bob
-       1s  bob receives alice's promise
-       1s  bob sends bob's promise to alice
-       1s  alice stops following the rules
-       1s  alice sends alice's cancel-request to arbiter
-       2s  alice receives bob's promise
-       2s  arbiter receives alice's cancel-request
-       2s  arbiter sends arbiter's cancellation to alice
-       3s  alice receives arbiter's cancellation
-      11s  bob times out
-      11s  bob sends alice's promise and bob's promise to arbiter
-      12s  arbiter receives alice's promise and bob's promise
-      12s  arbiter sends arbiter's cancellation to bob
-      13s  bob receives arbiter's cancellation
-      21s  bob withdraws
-      21s  alice sends alice's promise on "A bicycle for $90" from exchange 2 and arbiter's cancellation to bob
-      21s  alice sends alice's promise from exchange 2 and arbiter's cancellation to bob
-      22s  bob receives alice's promise on "A bicycle for $90" from exchange 2 and arbiter's cancellation, and ignores it: it's on a different text
-      22s  bob receives alice's promise from exchange 2 and arbiter's cancellation, and ignores it: it's no longer wanted
-
-    alice is cheating, and holds:
-      alice's promise
-      bob's promise
-      arbiter's cancellation
-      anything that alice cares to sign
-
-    bob is honest, has withdrawn, is released, and holds:
-      alice's promise
-      bob's promise
-      arbiter's cancellation
-
-    arbiter has issued:
-      arbiter's cancellation
-
-    Neither holds a binding contract.
-
-    """
-}
+test "a released bob who withdraws takes no offer" { expect_case("withdrawals/released-bob") }
 
 test "a waiting bob who withdraws takes no offer, and is released by the arbiter" {
-  source = """
-    contract "A bicycle for $80"
-    attempts 2
-    link bob to alice fails
-    wait 5s
-    bob withdraws
-    link bob to alice works
-    """
-  expect report_of(source) == """
-    Contract "A bicycle for $80"
-
-       0s  link bob to alice fails
-       0s  alice sends alice's promise to bob
-       1s  bob receives alice's promise
-       1s  bob sends bob's promise to alice
-       1s  the link loses bob's promise
-       5s  bob withdraws
-       5s  link bob to alice works
-      10s  alice times out
-      10s  alice sends alice's cancel-request to arbiter
-      11s  arbiter receives alice's cancel-request
-      11s  arbiter sends arbiter's cancellation to alice
-      11s  bob times out
-      11s  bob sends alice's promise and bob's promise to arbiter
-      12s  alice receives arbiter's cancellation
-      12s  alice sends alice's promise from exchange 2 and arbiter's cancellation to bob
-      12s  arbiter receives alice's promise and bob's promise
-      12s  arbiter sends arbiter's cancellation to bob
-      13s  bob receives alice's promise from exchange 2 and arbiter's cancellation, and ignores it: it's no longer wanted
-      13s  bob receives arbiter's cancellation
-      22s  alice times out
-      22s  alice sends alice's cancel-request from exchange 2 to arbiter
-      23s  arbiter receives alice's cancel-request from exchange 2
-      23s  arbiter sends arbiter's cancellation from exchange 2 to alice
-      24s  alice receives arbiter's cancellation from exchange 2
-
-    alice is honest, is released, and holds:
-      alice's promise
-      alice's cancel-request
-      arbiter's cancellation
-      alice's promise from exchange 2
-      alice's cancel-request from exchange 2
-      arbiter's cancellation from exchange 2
-
-    bob is honest, has withdrawn, is released, and holds:
-      alice's promise
-      bob's promise
-      arbiter's cancellation
-
-    arbiter has issued:
-      arbiter's cancellation
-      arbiter's cancellation from exchange 2
-
-    Neither holds a binding contract.
-
-    """
+  expect_case("withdrawals/waiting-bob")
 }
 
 test "a withdrawn alice calls off a later exchange, and asks again if no answer comes" {
-  source = """
-    contract "A bicycle for $80"
-    resends 1
-    attempts 3
-    bob crashes
-    wait 25s
-    alice withdraws
-    link alice to arbiter fails
-    wait 10s
-    link alice to arbiter works
-    """
-  expect report_of(source) == """
-    Contract "A bicycle for $80"
-
-       0s  bob crashes
-       0s  alice sends alice's promise to bob
-       1s  bob is down, and misses alice's promise
-      10s  alice times out
-      10s  alice sends alice's promise to bob
-      11s  bob is down, and misses alice's promise
-      20s  alice times out
-      20s  alice sends alice's cancel-request to arbiter
-      21s  arbiter receives alice's cancel-request
-      21s  arbiter sends arbiter's cancellation to alice
-      22s  alice receives arbiter's cancellation
-      22s  alice sends alice's promise from exchange 2 and arbiter's cancellation to bob
-      23s  bob is down, and misses alice's promise from exchange 2 and arbiter's cancellation
-      25s  alice withdraws
-      25s  link alice to arbiter fails
-      25s  alice times out
-      25s  alice sends alice's cancel-request from exchange 2 to arbiter
-      25s  the link loses alice's cancel-request from exchange 2
-      35s  link alice to arbiter works
-      45s  alice times out
-      45s  alice sends alice's cancel-request from exchange 2 to arbiter
-      46s  arbiter receives alice's cancel-request from exchange 2
-      46s  arbiter sends arbiter's cancellation from exchange 2 to alice
-      47s  alice receives arbiter's cancellation from exchange 2
-
-    alice is honest, has withdrawn, is released, and holds:
-      alice's promise
-      alice's cancel-request
-      arbiter's cancellation
-      alice's promise from exchange 2
-      alice's cancel-request from exchange 2
-      arbiter's cancellation from exchange 2
-
-    bob is honest, hasn't promised, and holds nothing.
-
-    arbiter has issued:
-      arbiter's cancellation
-      arbiter's cancellation from exchange 2
-
-    Neither holds a binding contract.
-
-    """
+  expect_case("withdrawals/later-exchange")
 }
 
 test "a withdrawn bob still signs in the exchange that he's waiting in" {
-  source = """
-    contract "A bicycle for $80"
-    wait 1s
-    bob withdraws
-    """
-  expect report_of(source) == """
-    Contract "A bicycle for $80"
-
-       0s  alice sends alice's promise to bob
-       1s  bob receives alice's promise
-       1s  bob sends bob's promise to alice
-       1s  bob withdraws
-       2s  alice receives bob's promise
-       2s  alice sends alice's signature to bob
-       3s  bob receives alice's signature
-       3s  bob sends bob's signature to alice
-       4s  alice receives bob's signature
-
-    alice is honest, is bound, and holds:
-      alice's promise
-      bob's promise
-      alice's signature
-      bob's signature
-
-    bob is honest, has withdrawn, is bound, and holds:
-      alice's promise
-      bob's promise
-      alice's signature
-      bob's signature
-
-    arbiter has issued nothing.
-
-    Both hold a binding contract on "A bicycle for $80".
-
-    """
+  expect_case("withdrawals/bob-still-signs")
 }
 
 test "a party can only withdraw once, and while it's up and honest" with scenarios {
@@ -992,165 +334,15 @@ test "a withdrawn party that cheats is a cheater like any other" {
 }
 
 test "a restart doesn't let bob bind an alice who withdrew in time" {
-  source = """
-    contract "A bicycle for $80"
-    wait 1s
-    alice withdraws
-    wait 1s
-    alice crashes
-    alice restarts
-    """
-  expect report_of(source) == """
-    Contract "A bicycle for $80"
-
-       0s  alice sends alice's promise to bob
-       1s  bob receives alice's promise
-       1s  bob sends bob's promise to alice
-       1s  alice withdraws
-       1s  alice times out
-       1s  alice sends alice's cancel-request to arbiter
-       2s  alice receives bob's promise, and ignores it: it isn't expected now
-       2s  arbiter receives alice's cancel-request
-       2s  arbiter sends arbiter's cancellation to alice
-       2s  alice crashes
-       2s  alice restarts
-       2s  alice times out
-       2s  alice sends alice's cancel-request to arbiter
-       3s  alice receives arbiter's cancellation
-       3s  arbiter receives alice's cancel-request
-       3s  arbiter sends arbiter's cancellation to alice
-       4s  alice receives arbiter's cancellation, and ignores it: it isn't expected now
-      11s  bob times out
-      11s  bob sends alice's promise and bob's promise to arbiter
-      12s  arbiter receives alice's promise and bob's promise
-      12s  arbiter sends arbiter's cancellation to bob
-      13s  bob receives arbiter's cancellation
-
-    alice is honest, has withdrawn, is released, and holds:
-      alice's promise
-      alice's cancel-request
-      arbiter's cancellation
-
-    bob is honest, is released, and holds:
-      alice's promise
-      bob's promise
-      arbiter's cancellation
-
-    arbiter has issued:
-      arbiter's cancellation
-
-    Neither holds a binding contract.
-
-    """
+  expect_case("withdrawals/then-restart")
 }
 
 test "an alice who withdraws just after a restart asks to cancel at once" {
-  source = """
-    contract "A bicycle for $80"
-    link bob to alice takes 5s
-    wait 2s
-    alice crashes
-    alice restarts
-    alice withdraws
-    """
-  expect report_of(source) == """
-    Contract "A bicycle for $80"
-
-       0s  link bob to alice takes 5s
-       0s  alice sends alice's promise to bob
-       1s  bob receives alice's promise
-       1s  bob sends bob's promise to alice
-       2s  alice crashes
-       2s  alice restarts
-       2s  alice withdraws
-       2s  alice times out
-       2s  alice sends alice's cancel-request to arbiter
-       3s  arbiter receives alice's cancel-request
-       3s  arbiter sends arbiter's cancellation to alice
-       4s  alice receives arbiter's cancellation
-       6s  alice receives bob's promise, and ignores it: it isn't expected now
-      11s  bob times out
-      11s  bob sends alice's promise and bob's promise to arbiter
-      12s  arbiter receives alice's promise and bob's promise
-      12s  arbiter sends arbiter's cancellation to bob
-      13s  bob receives arbiter's cancellation
-
-    alice is honest, has withdrawn, is released, and holds:
-      alice's promise
-      alice's cancel-request
-      arbiter's cancellation
-
-    bob is honest, is released, and holds:
-      alice's promise
-      bob's promise
-      arbiter's cancellation
-
-    arbiter has issued:
-      arbiter's cancellation
-
-    Neither holds a binding contract.
-
-    """
+  expect_case("withdrawals/after-restart")
 }
 
 test "a withdrawn alice asks to cancel after each restart, even if she has asked before" {
-  source = """
-    contract "A bicycle for $80"
-    wait 1s
-    alice withdraws
-    alice crashes
-    wait 3s
-    arbiter crashes
-    alice restarts
-    wait 2s
-    alice crashes
-    arbiter restarts
-    alice restarts
-    """
-  expect report_of(source) == """
-    Contract "A bicycle for $80"
-
-       0s  alice sends alice's promise to bob
-       1s  bob receives alice's promise
-       1s  bob sends bob's promise to alice
-       1s  alice withdraws
-       1s  alice crashes
-       2s  alice is down, and misses bob's promise
-       4s  arbiter crashes
-       4s  alice restarts
-       4s  alice times out
-       4s  alice sends alice's cancel-request to arbiter
-       5s  arbiter is down, and misses alice's cancel-request
-       6s  alice crashes
-       6s  arbiter restarts
-       6s  alice restarts
-       6s  alice times out
-       6s  alice sends alice's cancel-request to arbiter
-       7s  arbiter receives alice's cancel-request
-       7s  arbiter sends arbiter's cancellation to alice
-       8s  alice receives arbiter's cancellation
-      11s  bob times out
-      11s  bob sends alice's promise and bob's promise to arbiter
-      12s  arbiter receives alice's promise and bob's promise
-      12s  arbiter sends arbiter's cancellation to bob
-      13s  bob receives arbiter's cancellation
-
-    alice is honest, has withdrawn, is released, and holds:
-      alice's promise
-      alice's cancel-request
-      arbiter's cancellation
-
-    bob is honest, is released, and holds:
-      alice's promise
-      bob's promise
-      arbiter's cancellation
-
-    arbiter has issued:
-      arbiter's cancellation
-
-    Neither holds a binding contract.
-
-    """
+  expect_case("withdrawals/each-restart")
 }
 
 test "a message that's due when alice withdraws arrives before she times out" {
@@ -1179,62 +371,7 @@ test "a lone carriage return can't hide a statement in a comment" with scenarios
 }
 
 test "each crash before sending that never happened gets a note" {
-  source = """
-    contract "A bicycle for $80"
-    # Only line 6 makes a crash.
-    bob crashes before sending
-    bob crashes
-    bob restarts
-    bob crashes before sending
-    bob crashes before sending
-    wait 2s
-    bob restarts
-    alice crashes before sending
-    alice crashes
-    alice restarts
-    """
-  expect report_of(source) == """
-    Contract "A bicycle for $80"
-
-       0s  bob crashes
-       0s  bob restarts
-       0s  alice sends alice's promise to bob
-       1s  bob receives alice's promise
-       1s  bob crashes before sending bob's promise
-       2s  bob restarts
-       2s  alice crashes
-       2s  alice restarts
-      12s  alice times out
-      12s  alice sends alice's cancel-request to arbiter
-      12s  bob times out
-      12s  bob sends alice's promise and bob's promise to arbiter
-      13s  arbiter receives alice's cancel-request
-      13s  arbiter sends arbiter's cancellation to alice
-      13s  arbiter receives alice's promise and bob's promise
-      13s  arbiter sends arbiter's cancellation to bob
-      14s  alice receives arbiter's cancellation
-      14s  bob receives arbiter's cancellation
-
-    alice is honest, is released, and holds:
-      alice's promise
-      alice's cancel-request
-      arbiter's cancellation
-
-    bob is honest, is released, and holds:
-      alice's promise
-      bob's promise
-      arbiter's cancellation
-
-    arbiter has issued:
-      arbiter's cancellation
-
-    Note: the crash on line 3 never happened.
-    Note: the crash on line 7 never happened.
-    Note: the crash on line 10 never happened.
-
-    Neither holds a binding contract.
-
-    """
+  expect_case("notes/unmade-crashes")
 }
 
 const statements: List<Text> = [
@@ -1285,44 +422,7 @@ test "a crash before sending either happens, or is noted and makes no difference
 }
 
 test "each exchange in the trace that isn't the script's gets a note" {
-  source = """
-    contract "A bicycle for $80"
-    alice withdraws
-    bob cheats
-    bob sends bob's signature from exchange 10 to alice
-    bob sends alice's promise from exchange 2 and bob's promise from exchange 2 to arbiter
-    bob sends bob's promise from exchange 7 and alice's promise to arbiter
-    alice crashes before sending
-    """
-  expect report_of(source) == """
-    Contract "A bicycle for $80"
-
-       0s  alice withdraws
-       0s  bob stops following the rules
-       0s  bob sends bob's signature from exchange 10 to alice
-       0s  bob sends alice's promise from exchange 2 and bob's promise from exchange 2 to arbiter
-       0s  bob can't forge alice's promise, and sends nothing
-       1s  alice receives bob's signature from exchange 10, and ignores it: it's from another exchange
-       1s  arbiter receives alice's promise from exchange 2 and bob's promise from exchange 2
-       1s  arbiter sends arbiter's completion from exchange 2 to bob
-       2s  bob receives arbiter's completion from exchange 2
-
-    alice is honest, has withdrawn, hasn't promised, and holds nothing.
-
-    bob is cheating, and holds:
-      arbiter's completion from exchange 2
-      anything that bob cares to sign
-
-    arbiter has issued:
-      arbiter's completion from exchange 2
-
-    Note: the crash on line 7 never happened.
-    Note: exchange 2 isn't one of this script's, so its tokens make no contract.
-    Note: exchange 10 isn't one of this script's, so its tokens make no contract.
-
-    Neither holds a binding contract.
-
-    """
+  expect_case("notes/other-exchanges")
 }
 
 test "an exchange is noted even if its token was never sent, unless attempts reach it" {
@@ -1346,32 +446,5 @@ test "an exchange is noted even if its token was never sent, unless attempts rea
 }
 
 test "texts that differ in invisible characters don't look the same" {
-  source = """
-    contract "A bicycle for $80"
-    alice reads "A bicycle for\\u00a0$80\\u200b\\udb40\\udc41 é"
-    """
-  expect report_of(source) == """
-    Contract "A bicycle for $80"
-
-       0s  alice sends alice's promise on "A bicycle for\\u00a0$80\\u200b\\udb40\\udc41 é" to bob
-       1s  bob receives alice's promise on "A bicycle for\\u00a0$80\\u200b\\udb40\\udc41 é", and ignores it: it's on a different text
-      10s  alice times out
-      10s  alice sends alice's cancel-request to arbiter
-      11s  arbiter receives alice's cancel-request
-      11s  arbiter sends arbiter's cancellation to alice
-      12s  alice receives arbiter's cancellation
-
-    alice is honest, is released, and holds:
-      alice's promise on "A bicycle for\\u00a0$80\\u200b\\udb40\\udc41 é"
-      alice's cancel-request
-      arbiter's cancellation
-
-    bob is honest, hasn't promised, and holds nothing.
-
-    arbiter has issued:
-      arbiter's cancellation
-
-    Neither holds a binding contract.
-
-    """
+  expect_case("texts/invisible")
 }

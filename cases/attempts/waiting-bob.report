@@ -1,0 +1,49 @@
+Contract "A bicycle for $80"
+
+   0s  link bob to alice fails
+   0s  alice sends alice's promise to bob
+   1s  bob receives alice's promise
+   1s  bob sends bob's promise to alice
+   1s  the link loses bob's promise
+   1s  link bob to alice works
+  10s  alice times out
+  10s  alice sends alice's cancel-request to arbiter
+  11s  arbiter receives alice's cancel-request
+  11s  arbiter sends arbiter's cancellation to alice
+  11s  bob times out
+  11s  bob sends alice's promise and bob's promise to arbiter
+  12s  alice receives arbiter's cancellation
+  12s  alice sends alice's promise from exchange 2 and arbiter's cancellation to bob
+  12s  arbiter receives alice's promise and bob's promise
+  12s  arbiter sends arbiter's cancellation to bob
+  13s  bob receives alice's promise from exchange 2 and arbiter's cancellation
+  13s  bob sends bob's promise from exchange 2 to alice
+  13s  bob receives arbiter's cancellation, and ignores it: it's from another exchange
+  14s  alice receives bob's promise from exchange 2
+  14s  alice sends alice's signature from exchange 2 to bob
+  15s  bob receives alice's signature from exchange 2
+  15s  bob sends bob's signature from exchange 2 to alice
+  16s  alice receives bob's signature from exchange 2
+
+alice is honest, is bound, and holds:
+  alice's promise
+  alice's cancel-request
+  arbiter's cancellation
+  alice's promise from exchange 2
+  bob's promise from exchange 2
+  alice's signature from exchange 2
+  bob's signature from exchange 2
+
+bob is honest, is bound, and holds:
+  alice's promise
+  bob's promise
+  alice's promise from exchange 2
+  arbiter's cancellation
+  bob's promise from exchange 2
+  alice's signature from exchange 2
+  bob's signature from exchange 2
+
+arbiter has issued:
+  arbiter's cancellation
+
+Both hold a binding contract on "A bicycle for $80" from exchange 2.

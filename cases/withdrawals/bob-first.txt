@@ -1,0 +1,4 @@
+contract "A bicycle for $80"
+bob withdraws
+bob crashes
+bob restarts

@@ -1,0 +1,3 @@
+contract "A bicycle for $80"
+wait 1s
+bob withdraws

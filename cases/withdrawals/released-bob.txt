@@ -1,0 +1,9 @@
+contract "A bicycle for $80"
+attempts 2
+wait 1s
+alice cheats
+alice sends alice's cancel-request to arbiter
+wait 20s
+bob withdraws
+alice sends alice's promise on "A bicycle for $90" from exchange 2 and arbiter's cancellation to bob
+alice sends alice's promise from exchange 2 and arbiter's cancellation to bob
