@@ -22,7 +22,7 @@ data Options {
 Options is cli.Cli { script as "SCRIPT" }
 
 // The report only begins once the whole script has been played, so a mistake prints none of it.
-fn play<E>(source: Str, add: fn(Str) fails E) {
+pub fn play<E>(source: Str, add: fn(Str) fails E) {
   parsed = script.parse(source)
   report.write(simulate_script(parsed), parsed.contract.text.value, add)
 }
