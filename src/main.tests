@@ -21,6 +21,7 @@ test "a script comes from a file or from standard input" with scenarios {
 
 test "a mistake has its exit code, and prints no report" with scenarios {
   with_tool(() => {
+    expect run_command("missing.txt") == failure(2, "\"missing.txt\": no such file or folder")
     expect run_command("x") == failure(2, "\"x\": no such file or folder")
     expect run_command("") == failure(1, `line 1: a script has to begin with: contract "TEXT"`)
     expect run_command("", input: "contract \"a\"\nlink bob to alice repeats")

@@ -17,6 +17,12 @@ test "comments and blank lines are skipped, but counted" {
     == Script { contract: Deal.new(1, "#1"), steps: [Step { line: 4, action: :wait(3) }] }
 }
 
+test "any other line separator in a comment is part of that comment" {
+  separator = each("\u{85}", "\u{2028}", "\u{2029}", "\u{c}", "\u{b}")
+  script = parse("contract \"a deal\"\n# A note.{separator}bob cheats\nwait 3s")
+  expect script.steps == [Step { line: 3, action: :wait(3) }]
+}
+
 const line_ends: List<Text> = ["\n", "\r\n", "\r", "\r\r\n", "\n\r"]
 
 // An editor starts a new line at each of those, so a user sees every statement here.

@@ -16,3 +16,7 @@ test "another exchange's cancellation doesn't make a waiting bob leave his own" 
 test "a cheating bob can't revive the exchange that alice has left" {
   expect_case("attempts/no-revival")
 }
+
+test "alice makes an offer even if bob has a different text" {
+  expect_case("attempts/different-text")
+}

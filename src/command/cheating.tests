@@ -1,5 +1,13 @@
 // What cheaters end up with.
-import ./helpers { report_of }
+import ./helpers { expect_case, report_of }
+
+test "alice gets the contract from the arbiter if bob keeps his signature" {
+  expect_case("cheating/bob-vanishes")
+}
+
+test "the arbiter says why it refuses a request, and doesn't answer it" {
+  expect_case("cheating/refused-requests")
+}
 
 test "a cheater that signs and stops listening may be left with nothing" {
   played = report_of("""
@@ -39,4 +47,8 @@ test "two cheaters' contracts get a line each, lowest exchange first" {
     Both hold a binding contract on "a" from exchange 3.
 
     """)
+}
+
+test "a cheater that holds the other's signature holds the contract" {
+  expect_case("cheating/both-cheat")
 }

@@ -64,6 +64,10 @@ test "an alice who withdraws after signing still gets the contract that bob hold
   expect played.ends_with("\nBoth hold a binding contract on \"a deal\".\n")
 }
 
+test "an alice who withdraws after signing keeps her timer, and doesn't resend" {
+  expect_case("withdrawals/after-signing")
+}
+
 test "a withdrawn party that cheats is a cheater like any other" {
   opening = "contract \"a deal\"\nwait 1s\n"
   cheating = "alice cheats\nalice sends alice's signature to bob"

@@ -1,0 +1,3 @@
+contract "A bicycle for $80"
+bob reads "A bicycle for $8"
+attempts 2
