@@ -67,7 +67,8 @@ pub type Simulation {
   now: Int = 0,
   links: Map<Link, LinkState> = Map(),
   in_flight: Heap<Flight> = Heap(),
-  timers: Map<Side, Timer> = Map(),
+  timers: Map<Side, Timer> = Map(),  // when each party that's waiting will time out
+  has_started: Bool = false,         // The initiator has had its turn to open the first exchange.
 }
   // No step, such as a restart, loses a ruling or a token, or changes a party's terms.
   claim every method { @world.follows(old @world) }
@@ -79,8 +80,10 @@ pub type Simulation {
       @world.has_withdrawn(side) == (old @world).has_withdrawn(side)
     }
   }
-  // Only the initiator is woken to start.
-  claim if @timers.has(:responder) { @world.stage(:responder) != :idle }
+  // A party that hasn't promised never times out.
+  claim every side: Side {
+    if @timers.has(side) { @world.stage(side) != :idle }
+  }
   // The network only carries, or repeats, what a node has sent.
   claim every flight in @in_flight.items() { @world.sent.has(flight.envelope) }
   claim every _, link in @links {
@@ -158,7 +161,6 @@ spec fn is_help(world: World, envelope: Envelope, side: Side) -> Bool {
     }
 }
 
-// The initiator starts when the clock first runs, so that faults can be set up before then.
 pub fn Simulation.new(take world: World) -> Simulation {
   claim identical(result.world, world)
   claim result.has_timers() and result.is_prompt()
@@ -254,15 +256,20 @@ pub fn Simulation.finish(edit self) {
 }
 
 fn Simulation.next_time(self) -> Int? {
-  claim (result is none) == (@timers.is_empty() and @in_flight.is_empty())
+  claim (result is none) == (@timers.is_empty() and @in_flight.is_empty() and not @is_start_due())
   claim if @timers.get(:initiator) is some(timer) { result is some(time) and time <= timer.due }
 
   var times = @timers.map((_, timer) => timer.due)
   if @in_flight.peek() is some(flight) { times.push(flight.arrival) }
+  if @is_start_due() { times.push(@now) }
   times.min()
 }
 
-// Takes one step that's due. Messages go before timers, and the initiator before the responder.
+// The initiator starts when the clock first runs while it's up, so that faults can be set up before
+// then.
+fn Simulation.is_start_due(self) -> Bool { not @has_started and not @down.has(:party(:initiator)) }
+
+// Takes one step that's due. Messages go first, and the initiator before the responder.
 fn Simulation.advance(edit self, time: Int, may_retry: Bool) {
   claim @now == time and @is_as_prompt_as(old self)
   claim if may_retry and (old self).has_timers() { @has_timers() }
@@ -273,8 +280,10 @@ fn Simulation.advance(edit self, time: Int, may_retry: Bool) {
   @now = time
   if @in_flight.peek()?.arrival == time and @in_flight.pop(arrives_first) is some(flight) {
     @arrive(flight.envelope)
+  } else if @is_start_due() {
+    @start()
   } else {
-    @wake(if @timers.get(:initiator)?.due == time { :initiator } else { :responder }, may_retry)
+    @time_out(if @timers.get(:initiator)?.due == time { :initiator } else { :responder }, may_retry)
   }
 }
 
@@ -297,21 +306,28 @@ fn Simulation.arrive(edit self, envelope: Envelope) {
   @send(delivery.reply)
 }
 
-fn Simulation.wake(edit self, side: Side, may_retry: Bool) {
+// An initiator that has already withdrawn, or is cheating, lets its turn pass.
+fn Simulation.start(edit self) {
+  claim @is_as_prompt_as(old self)
+  claim if (old self).has_timers() { @has_timers() }
+  claim every party: Side {
+    if (old self).is_served(party) { @is_served(party) }
+  }
+
+  @has_started = true
+  opening = @world.start() else return
+  @reset_timer(:initiator)
+  @send(opening)
+}
+
+fn Simulation.time_out(edit self, side: Side, may_retry: Bool) {
   claim @is_as_prompt_as(old self)
   claim if may_retry and (old self).has_timers() { @has_timers() }
   claim every party: Side {
     if (old self).is_served(party) { @is_served(party) }
   }
 
-  timer = @timers.swap_remove(side) else panic("only a timer wakes a party")
-  if @world.stage(side) == :idle {
-    opening = @world.start()
-    @reset_timer(side)
-    @send(opening)
-    return
-  }
-
+  timer = @timers.swap_remove(side) else panic("only a timer makes a party time out")
   @record(:timed_out(side))
   outgoing = @world.time_out(side)
   if outgoing?.to != :arbiter {
@@ -331,15 +347,16 @@ fn Simulation.reset_timer(edit self, side: Side) {
   claim if terms.is_waiting(@world, side) { @timers.has(side) }
   claim if side == :initiator and @wants_out() { @is_due_by(@now) }
 
-  stage = @world.stage(side)
-  is_starting = side == :initiator and stage == :idle and not @world.has_withdrawn(side)
-  if is_starting or @is_backing_out(side) {
-    @timers[side] = Timer { due: @now }
-  } else if stage?.is_waiting == true {
-    @timers[side] = Timer { due: @now + first_patience }
+  if @world.stage(side)?.is_waiting == true {
+    @timers[side] = Timer { due: @now + @first_wait(side) }
   } else {
     _ = @timers.swap_remove(side)
   }
+}
+
+// How long a waiting party's new timer runs.
+fn Simulation.first_wait(self, side: Side) -> Int {
+  if @is_backing_out(side) { 0 } else { first_patience }
 }
 
 // An initiator that has withdrawn without signing has nothing to wait for, and the responder can
