@@ -71,7 +71,7 @@ fn simulate_script(parsed: Script) -> Simulation {
   var simulation = Simulation.new(world)
   for at, step in parsed.steps {
     invariant simulation.has_timers()  // `finish` relies on this to leave nobody waiting.
-    invariant simulation.is_prompt()   // No script makes a withdrawn initiator sit out its timer.
+    invariant simulation.initiator_cancels_at_once()  // So rule 9 holds for every script.
     invariant simulation.world.settings == parsed.settings
     invariant every side: Side {
       if terms.player(simulation.world, side) is :honest(party) {

@@ -97,8 +97,11 @@ pub spec fn Simulation.has_timers(self) -> Bool {
   }
 }
 
+// The next five terms are for rule 9 in NOTES.md: a withdrawn initiator asks to cancel at once. On
+// purpose they don't call `initiator_is_backing_out`, which is the code that they check.
+
 // The initiator is up and waiting, and has withdrawn without signing.
-spec fn Simulation.wants_out(self) -> Bool {
+spec fn Simulation.initiator_wants_out(self) -> Bool {
   @world.initiator is :honest(party)
     and party.has_withdrawn
     and terms.is_waiting(@world, :initiator)
@@ -107,26 +110,28 @@ spec fn Simulation.wants_out(self) -> Bool {
 }
 
 // It wants out, and hasn't yet asked to cancel.
-spec fn Simulation.has_yet_to_ask(self) -> Bool {
-  @wants_out()
+spec fn Simulation.initiator_owes_cancel_request(self) -> Bool {
+  @initiator_wants_out()
     and @world.initiator is :honest(party)
     and not party.evidence.has(:cancel_request(:initiator, party.deal.exchange))
 }
 
-spec fn Simulation.is_due_by(self, moment: Int) -> Bool {
+spec fn Simulation.initiator_times_out_by(self, moment: Int) -> Bool {
   @timers.get(:initiator) is some(timer) and timer.due <= moment
 }
 
-// An initiator that has yet to ask times out before the clock moves on.
-pub spec fn Simulation.is_prompt(self) -> Bool {
-  if @has_yet_to_ask() { @is_due_by(@now) }
+// The rule itself: an initiator that owes that request times out before the clock moves on.
+pub spec fn Simulation.initiator_cancels_at_once(self) -> Bool {
+  if @initiator_owes_cancel_request() { @initiator_times_out_by(@now) }
 }
 
-// An initiator that has yet to ask already had, and its timeout hasn't been put off.
-spec fn Simulation.is_as_prompt_as(self, earlier: Simulation) -> Bool {
-  if @has_yet_to_ask() {
-    earlier.has_yet_to_ask()
-      and (@timers.get(:initiator) == earlier.timers.get(:initiator) or @is_due_by(@now))
+// What keeps the rule from one step to the next: if the initiator owes the request, it already did,
+// and its timeout is as it was or is due now.
+spec fn Simulation.initiator_is_not_put_off_since(self, earlier: Simulation) -> Bool {
+  if @initiator_owes_cancel_request() {
+    earlier.initiator_owes_cancel_request()
+      and (@timers.get(:initiator) == earlier.timers.get(:initiator)
+        or @initiator_times_out_by(@now))
   }
 }
 
@@ -163,7 +168,7 @@ spec fn is_help(world: World, envelope: Envelope, side: Side) -> Bool {
 
 pub fn Simulation.new(take world: World) -> Simulation {
   claim identical(result.world, world)
-  claim result.has_timers() and result.is_prompt()
+  claim result.has_timers() and result.initiator_cancels_at_once()
 
   var simulation = Simulation { world }
   simulation.reset_timer(:initiator)
@@ -176,12 +181,12 @@ pub fn Simulation.apply(edit self, action: Action) {
 
   // An initiator that wants out is due at once when it withdraws or restarts. However short a wait
   // is, it has asked to cancel by the end of it.
-  claim if (old self).is_prompt() {
-    @is_prompt() and if action is :wait(_) { not @has_yet_to_ask() }
+  claim if (old self).initiator_cancels_at_once() {
+    @initiator_cancels_at_once() and if action is :wait(_) { not @initiator_owes_cancel_request() }
   }
 
   claim if succeeds and action is :withdraw(:initiator) | :restart(:party(:initiator)) {
-    if @wants_out() { @is_due_by(@now) }
+    if @initiator_wants_out() { @initiator_times_out_by(@now) }
   }
 
   // A side stays honest until the script says otherwise.
@@ -207,7 +212,10 @@ pub fn Simulation.apply(edit self, action: Action) {
       end = @now + seconds
       while @next_time() is some(time) and time <= end {
         invariant if (old self).has_timers() { @has_timers() }
-        invariant if (old self).is_prompt() and @has_yet_to_ask() { @is_due_by(old @now) }
+        invariant if (old self).initiator_cancels_at_once() and @initiator_owes_cancel_request() {
+          @initiator_times_out_by(old @now)
+        }
+
         invariant every side: Side { @world.is_honest(side) == (old @world).is_honest(side) }
         invariant every side: Side {
           @world.has_withdrawn(side) == (old @world).has_withdrawn(side)
@@ -271,7 +279,7 @@ fn Simulation.is_start_due(self) -> Bool { not @has_started and not @down.has(:p
 
 // Takes one step that's due. Messages go first, and the initiator before the responder.
 fn Simulation.advance(edit self, time: Int, may_retry: Bool) {
-  claim @now == time and @is_as_prompt_as(old self)
+  claim @now == time and @initiator_is_not_put_off_since(old self)
   claim if may_retry and (old self).has_timers() { @has_timers() }
   claim every party: Side {
     if (old self).is_served(party) { @is_served(party) }
@@ -292,7 +300,7 @@ fn arrives_first(a: Flight, b: Flight) -> Bool { (a.arrival, a.sequence) < (b.ar
 fn Simulation.arrive(edit self, envelope: Envelope) {
   proved require @world.sent.has(envelope)
 
-  claim @is_as_prompt_as(old self)
+  claim @initiator_is_not_put_off_since(old self)
   claim if (old self).has_timers() { @has_timers() }
   claim every party: Side {
     if (old self).is_served(party) or is_help(old @world, envelope, party) { @is_served(party) }
@@ -300,7 +308,7 @@ fn Simulation.arrive(edit self, envelope: Envelope) {
 
   if @down.has(envelope.to) { return @record(:missed(envelope)) }
   delivery = @world.deliver(envelope)
-  prove if @has_yet_to_ask() { (old self).has_yet_to_ask() }
+  prove if @initiator_owes_cancel_request() { (old self).initiator_owes_cancel_request() }
   @record(:delivered(envelope, delivery.effect))
   if envelope.to is :party(side) and delivery.effect == :kept { @reset_timer(side) }
   @send(delivery.reply)
@@ -308,7 +316,7 @@ fn Simulation.arrive(edit self, envelope: Envelope) {
 
 // An initiator that has already withdrawn, or is cheating, lets its turn pass.
 fn Simulation.start(edit self) {
-  claim @is_as_prompt_as(old self)
+  claim @initiator_is_not_put_off_since(old self)
   claim if (old self).has_timers() { @has_timers() }
   claim every party: Side {
     if (old self).is_served(party) { @is_served(party) }
@@ -321,7 +329,7 @@ fn Simulation.start(edit self) {
 }
 
 fn Simulation.time_out(edit self, side: Side, may_retry: Bool) {
-  claim @is_as_prompt_as(old self)
+  claim @initiator_is_not_put_off_since(old self)
   claim if may_retry and (old self).has_timers() { @has_timers() }
   claim every party: Side {
     if (old self).is_served(party) { @is_served(party) }
@@ -345,7 +353,7 @@ fn Simulation.reset_timer(edit self, side: Side) {
   claim identical(self, Simulation { ..old self, timers: @timers })
   claim @timers.get(side.other()) == (old @timers).get(side.other())
   claim if terms.is_waiting(@world, side) { @timers.has(side) }
-  claim if side == :initiator and @wants_out() { @is_due_by(@now) }
+  claim if side == :initiator and @initiator_wants_out() { @initiator_times_out_by(@now) }
 
   if @world.stage(side)?.is_waiting == true {
     @timers[side] = Timer { due: @now + @first_wait(side) }
@@ -356,13 +364,14 @@ fn Simulation.reset_timer(edit self, side: Side) {
 
 // How long a waiting party's new timer runs.
 fn Simulation.first_wait(self, side: Side) -> Int {
-  if @is_backing_out(side) { 0 } else { first_patience }
+  if side == :initiator and @initiator_is_backing_out() { 0 } else { first_patience }
 }
 
 // An initiator that has withdrawn without signing has nothing to wait for, and the responder can
-// bind it until its request to cancel reaches the arbiter.
-fn Simulation.is_backing_out(self, side: Side) -> Bool {
-  @world.has_withdrawn(side) and @world.stage(side) is some(:offered | :canceling)
+// bind it until its request to cancel reaches the arbiter. The responder has no such way out, since
+// only the initiator may cancel.
+fn Simulation.initiator_is_backing_out(self) -> Bool {
+  @world.has_withdrawn(:initiator) and @world.stage(:initiator) is some(:offered | :canceling)
 }
 
 fn Simulation.send(edit self, outgoing: Envelope?) {
@@ -437,13 +446,13 @@ fn Simulation.restart(edit self, node: Node) {
   @record(:restarted(node))
 }
 
-// Unless the party is backing out, its timer runs on.
+// The party's timer runs on, unless it's an initiator that's now backing out.
 fn Simulation.withdraw(edit self, side: Side) {
   if not @world.is_honest(side) { fail Mistake.is_cheating(side) }
   @check_is_up(:party(side))
   if @world.has_withdrawn(side) { fail Mistake.has_withdrawn(side) }
   @world.withdraw(side)
-  if @is_backing_out(side) { @reset_timer(side) }
+  if side == :initiator and @initiator_is_backing_out() { @reset_timer(side) }
   @record(:withdrew(side))
 }
 
