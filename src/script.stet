@@ -10,12 +10,15 @@ pub data Script {
   contract: Deal,
   own_copies: Map<Side, Text> = Map(),
   settings: Settings = Settings {},
-  settings_given: Set<Text> = Set(),
   steps: List<Step> = [],
 }
 
 pub data Step { line: Int, action: Action }
 pub data ScriptError { line: Int, message: Text }
+
+// The script so far, and the names of the settings that it has given, since each may come only
+// once.
+type Parser { script: Script, settings_given: Set<Text> = Set() }
 
 type BadLine { message: Text }
 
@@ -24,7 +27,7 @@ const needs_contract = `a script has to begin with: contract "TEXT"`
 pub fn Script.text_for(self, side: Side) -> Str { @own_copies.get(side) else @contract.text.value }
 
 pub fn parse(source: Str) -> Script {
-  var parsed: Script? = none
+  var parser: Parser? = none
   for index, text in source.lines() {
     line = index + 1
 
@@ -36,45 +39,48 @@ pub fn parse(source: Str) -> Script {
     {
       words = split_words(text)
       if words.is_empty() { continue }
-      if edit parsed is some(script) { script.add(line, words) } else { parsed = begin(words) }
+      if edit parser is some(begun) { begun.add(line, words) } else { parser = begin(words) }
     } catch e {
       fail ScriptError { line, message: e.message }
     }
   }
 
-  parsed else fail ScriptError { line: 1, message: needs_contract }
+  finished = take parser else fail ScriptError { line: 1, message: needs_contract }
+  finished.script
 }
 
-fn begin(words: [Str]) -> Script {
+fn begin(words: [Str]) -> Parser {
   ["contract", text] = words else fail BadLine { message: needs_contract }
-  Script { contract: Deal.new(first_exchange, parse_text(text)) }
+  Parser { script: Script { contract: Deal.new(first_exchange, parse_text(text)) } }
 }
 
-fn Script.add(edit self, line: Int, words: [Str]) {
+fn Parser.add(edit self, line: Int, words: [Str]) {
   match words {
     ["contract", ..] => fail BadLine { message: "a script has only one contract" }
     [name, "reads", text] => {
       side = parse_side(name)
-      if @own_copies.has(side) or not @settings_given.is_empty() or not @steps.is_empty() {
+      if @script.own_copies.has(side)
+          or not @settings_given.is_empty()
+          or not @script.steps.is_empty() {
         fail BadLine { message: "a party reads its text once, just after the contract's line" }
       }
 
-      @own_copies[side] = parse_text(text)
+      @script.own_copies[side] = parse_text(text)
     }
     ["resends", count] => {
       @note_setting("resends")
-      @settings.resends = parse_count(count, 0, max_resends)
+      @script.settings.resends = parse_count(count, 0, max_resends)
     }
     ["attempts", count] => {
       @note_setting("attempts")
-      @settings.attempts = parse_count(count, 1, max_attempts)
+      @script.settings.attempts = parse_count(count, 1, max_attempts)
     }
-    else => @steps.push(Step { line, action: parse_action(line, words, @contract) })
+    else => @script.steps.push(Step { line, action: parse_action(line, words, @script.contract) })
   }
 }
 
-fn Script.note_setting(edit self, name: Str) {
-  if @settings_given.has(name) or not @steps.is_empty() {
+fn Parser.note_setting(edit self, name: Str) {
+  if @settings_given.has(name) or not @script.steps.is_empty() {
     fail BadLine { message: "{name} is set once, after any reads and before the other statements" }
   }
 
