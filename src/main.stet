@@ -24,7 +24,9 @@ Options is cli.Cli { script as "SCRIPT" }
 // The report only begins once the whole script has been played, so a mistake prints none of it.
 pub fn play<E>(source: Str, add: fn(Str) fails E) {
   parsed = script.parse(source)
-  report.write(simulate_script(parsed), parsed.contract.text.value, add)
+  simulation = simulate_script(parsed)
+  unmade_crash_lines = simulation.unmade_crashes().map(index => parsed.steps[index].line)
+  report.write(simulation, parsed.contract.text.value, unmade_crash_lines, add)
 }
 
 // The claim below doesn't use `Script.text_for`, so a slip there can't change what it promises.

@@ -8,7 +8,13 @@ import ./world { Effect, World }
 
 // Passes the report to `add` a line at a time, since a trace that keeps quoting a long text can be
 // far larger than its script. A token's text is only shown where it isn't `contract`.
-pub fn write<E>(simulation: Simulation, contract: Str, add: fn(Str) fails E) {
+// `unmade_crash_lines` are the script's lines that asked for a crash that never happened.
+pub fn write<E>(
+  simulation: Simulation,
+  contract: Str,
+  unmade_crash_lines: [Int],
+  add: fn(Str) fails E,
+) {
   add("Contract {quoted(contract)}\n\n")
   for entry in simulation.trace {
     add("{"{entry.time}s".pad_start(5)}  {describe_event(entry.event, contract)}\n")
@@ -17,7 +23,7 @@ pub fn write<E>(simulation: Simulation, contract: Str, add: fn(Str) fails E) {
   var lines = List<Text>()
   for side in Side.all { lines += [""] + holdings(simulation.world, side, contract) }
   lines += [""] + rulings(simulation.world, contract)
-  noted = notes(simulation)
+  noted = notes(simulation, unmade_crash_lines)
   if not noted.is_empty() { lines += [""] + noted }
   lines += [""] + outcome(simulation.world)
   for line in lines { add("{line}\n") }
@@ -135,11 +141,9 @@ fn listing(heading: Str, items: [Text]) -> List<Text> {
 }
 
 // Says where the story isn't what its script may have meant.
-fn notes(simulation: Simulation) -> List<Text> {
+fn notes(simulation: Simulation, unmade_crash_lines: [Int]) -> List<Text> {
   var lines = List<Text>()
-  for line in simulation.unmade_crashes.keys().sorted() {
-    lines.push("Note: the crash on line {line} never happened.")
-  }
+  for line in unmade_crash_lines { lines.push("Note: the crash on line {line} never happened.") }
 
   for exchange in other_exchanges(simulation) {
     lines.push(

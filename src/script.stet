@@ -75,7 +75,7 @@ fn Parser.add(edit self, line: Int, words: [Str]) {
       @note_setting("attempts")
       @script.settings.attempts = parse_count(count, 1, max_attempts)
     }
-    else => @script.steps.push(Step { line, action: parse_action(line, words, @script.contract) })
+    else => @script.steps.push(Step { line, action: parse_action(words, @script.contract) })
   }
 }
 
@@ -87,12 +87,12 @@ fn Parser.note_setting(edit self, name: Str) {
   @settings_given.add(name)
 }
 
-fn parse_action(line: Int, words: [Str], contract: Deal) -> Action {
+fn parse_action(words: [Str], contract: Deal) -> Action {
   match words {
     ["wait", time] => :wait(parse_seconds(time))
     ["link", from, "to", to, ..] => :link(parse_link(from, to), parse_fault(words[4..]))
     [node, "crashes"] => :crash(parse_node(node))
-    [node, "crashes", "before", "sending"] => :crash_before_sending(parse_node(node), line)
+    [node, "crashes", "before", "sending"] => :crash_before_sending(parse_node(node))
     [node, "restarts"] => :restart(parse_node(node))
     [name, "withdraws"] => :withdraw(parse_side(name))
     [name, "cheats"] => :cheat(parse_side(name))

@@ -22,8 +22,7 @@ pub type Action =
   | wait(u32)
   | link(Link, Fault)
   | crash(Node)
-  // It saves its next step, and crashes before it sends the message. `line` is in the script.
-  | crash_before_sending(Node, line: Int)
+  | crash_before_sending(Node)  // It saves its next step, and crashes before it sends the message.
   | restart(Node)
   | withdraw(Side)
   | cheat(Side)
@@ -61,9 +60,11 @@ pub type Simulation {
   pub readonly world: World,
   pub readonly trace: List<Entry> = [],
   pub readonly down: Set<Node> = Set(),
-  // The lines that asked for a crash before sending, and haven't made one.
-  pub readonly unmade_crashes: Set<Int> = Set(),
-  about_to_crash: Map<Node, Int> = Map(),  // with the line that asked first
+  actions_taken: Int = 0,
+  // A crash before sending is known by its action's index. It waits in `about_to_crash` until it
+  // happens, or else it's dropped.
+  about_to_crash: Map<Node, Int> = Map(),
+  dropped_crashes: List<Int> = [],
   now: Int = 0,
   links: Map<Link, LinkState> = Map(),
   in_flight: Heap<Flight> = Heap(),
@@ -203,7 +204,7 @@ pub fn Simulation.apply(edit self, action: Action) {
   }
 
   // A fault by itself gives nobody anything, and takes nothing away.
-  claim if action is :link(_, _) | :crash(_) | :crash_before_sending(_, _) | :restart(_) {
+  claim if action is :link(_, _) | :crash(_) | :crash_before_sending(_) | :restart(_) {
     identical(@world, old @world)
   }
 
@@ -231,16 +232,20 @@ pub fn Simulation.apply(edit self, action: Action) {
       @check_is_up(node)
       @crash(node, unsent: none)
     }
-    :crash_before_sending(node, line) => {
-      @check_is_up(node)
-      @unmade_crashes.add(line)
-      if not @about_to_crash.has(node) { @about_to_crash[node] = line }
-    }
+    :crash_before_sending(node) => @plan_crash(node)
     :restart(node) => @restart(node)
     :withdraw(side) => @withdraw(side)
     :cheat(side) => @cheat(side)
     :send_by_hand(side, to, message) => @send_by_hand(side, to, message)
   }
+
+  @actions_taken += 1
+}
+
+// The actions that asked for a crash before sending and haven't made one, in order. Each is given
+// by its index among all the actions that were taken.
+pub fn Simulation.unmade_crashes(self) -> List<Int> {
+  (@dropped_crashes + @about_to_crash.values()).sorted()
 }
 
 // Runs until nothing more can happen. No fault will be mended from here on, so each party asks the
@@ -392,8 +397,7 @@ fn Simulation.send(edit self, outgoing: Envelope?) {
   }
 
   envelope = outgoing else return
-  if @about_to_crash.get(envelope.from) is some(line) {
-    @unmade_crashes.swap_remove(line)
+  if @about_to_crash.swap_remove(envelope.from) is not none {
     return @crash(envelope.from, envelope.message)
   }
 
@@ -432,10 +436,21 @@ fn Simulation.check_is_up(self, node: Node) {
   if @down.has(node) { fail Mistake.is_down(node) }
 }
 
-// A node keeps what it has saved, which is all that the World has of it. It loses its timer.
+// A node has at most one crash to come, so a second is dropped.
+fn Simulation.plan_crash(edit self, node: Node) {
+  @check_is_up(node)
+  if @about_to_crash.has(node) {
+    @dropped_crashes.push(@actions_taken)
+  } else {
+    @about_to_crash[node] = @actions_taken
+  }
+}
+
+// A node keeps what it has saved, which is all that the World has of it. It loses its timer, and
+// any crash that was still to come.
 fn Simulation.crash(edit self, node: Node, unsent: Message?) {
   @down.add(node)
-  _ = @about_to_crash.swap_remove(node)
+  if @about_to_crash.swap_remove(node) is some(planned) { @dropped_crashes.push(planned) }
   if node is :party(side) { _ = @timers.swap_remove(side) }
   @record(:crashed(node, unsent))
 }

@@ -106,24 +106,32 @@ test "an initiator that was down from the outset starts when it comes up" {
 }
 
 test "an initiator that crashed before sending its signature remembers it, and doesn't cancel" {
-  simulation = run([:wait(1), :crash_before_sending(alice, line: 2), :wait(1), :restart(alice)])
+  simulation = run([:wait(1), :crash_before_sending(alice), :wait(1), :restart(alice)])
   expect simulation.timeouts(:initiator) == [12]
   expect not simulation.world.sent.any(sent => sent.message is :single(:cancel_request(_, _)))
   expect simulation.stages() == (:bound, :bound)
 }
 
 test "a crash takes the place of one that was still to come" {
-  simulation = run([:crash_before_sending(bob, line: 2), :crash(bob), :restart(bob)])
+  simulation = run([:crash_before_sending(bob), :crash(bob), :restart(bob)])
   expect simulation.down.is_empty() and simulation.stages() == (:bound, :bound)
+}
+
+test "a crash that's replaced, comes second or is still to come is unmade, and one that's made isn't" {
+  plan = Action.crash_before_sending(bob)
+  simulation =
+    run([plan, :crash(bob), :restart(bob), :crash_before_sending(:arbiter), plan, plan, :wait(1)])
+  expect simulation.unmade_crashes() == [0, 5]
+  expect run([:crash_before_sending(:arbiter), plan, :crash(bob), :crash(alice)]).unmade_crashes()
+    == [0, 1]
 }
 
 test "a node can only crash while it's up, and restart while it's down" {
   node = each(alice, :arbiter)
-  expect run([
-    :crash(node),
-    each(Action.crash(node), :crash_before_sending(node, line: 2)),
-  ]) fails :is_down(_)
-  expect run([:crash_before_sending(node, line: 2), :restart(node)]) fails :is_up(_)
+  expect run([:crash(node), each(Action.crash(node), :crash_before_sending(node))]) fails :is_down(
+    _
+  )
+  expect run([:crash_before_sending(node), :restart(node)]) fails :is_up(_)
 }
 
 test "only a cheater that's up can send by hand" {

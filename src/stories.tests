@@ -44,13 +44,13 @@ fn any_message(edit rng: random.Rng, attempts: Int) -> Message {
   pick(edit rng, messages)
 }
 
-fn any_action(edit rng: random.Rng, cheaters: [Side], attempts: Int, line: Int) -> Action {
+fn any_action(edit rng: random.Rng, cheaters: [Side], attempts: Int) -> Action {
   from = pick(edit rng, nodes)
   to = pick(edit rng, nodes.filter(node => node != from))
   time = any_time(edit rng)
   match rng.below(10) {
     0 | 1 => :link(Link { from, to }, pick(edit rng, [Fault.delay(time), :cut, :mend, :repeat]))
-    2 => pick(edit rng, [Action.crash(from), :crash_before_sending(from, line), :restart(from)])
+    2 => pick(edit rng, [Action.crash(from), :crash_before_sending(from), :restart(from)])
     3..=7 if from is :party(side) and cheaters.has(side) => if rng.below(4) == 0 {
       :cheat(side)
     } else {
@@ -135,14 +135,14 @@ fn stories(
   }
 
   // An action that makes no sense just then, such as restarting a running node, is left out.
-  for line in 0..rng.below(60) {
+  for _ in 0..rng.below(60) {
     for side in quitters {
       if rng.below(10) == 0 {
         withdraw(edit simulation, side, is_racing: rng.below(3) == 0) catch _ {}
       }
     }
 
-    simulation.apply(any_action(edit rng, cheaters, settings.attempts, line)) catch _ {}
+    simulation.apply(any_action(edit rng, cheaters, settings.attempts)) catch _ {}
   }
 
   Ending.all.map(ending => conclude(simulation, ending, responder_text))
