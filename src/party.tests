@@ -1,4 +1,4 @@
-import ./samples { bargain, bicycle, other_bicycle }
+import ./samples { bargain, bargain_text, bicycle, bicycle_text, other_bicycle }
 
 // Returns the message that the party sends in reply to a token that it has to keep.
 fn Party.reply(edit self, token: Token) -> Message? {
@@ -7,7 +7,7 @@ fn Party.reply(edit self, token: Token) -> Message? {
 }
 
 fn offered(settings: Settings = Settings {}) -> Party {
-  var initiator = Party.new(:initiator, bicycle().text.value, settings)
+  var initiator = Party.new(:initiator, bicycle_text, settings)
   _ = initiator.start()
   initiator
 }
@@ -16,7 +16,7 @@ fn committed(side: Side, settings: Settings = Settings {}) -> Party {
   var party = if side == :initiator {
     offered(settings)
   } else {
-    Party.new(:responder, bicycle().text.value, settings)
+    Party.new(:responder, bicycle_text, settings)
   }
 
   _ = party.reply(:promise(side.other(), bicycle()))
@@ -24,8 +24,8 @@ fn committed(side: Side, settings: Settings = Settings {}) -> Party {
 }
 
 test "the parties swap promises, and then signatures" {
-  var initiator = Party.new(:initiator, bicycle().text.value)
-  var responder = Party.new(:responder, bicycle().text.value)
+  var initiator = Party.new(:initiator, bicycle_text)
+  var responder = Party.new(:responder, bicycle_text)
   expect responder.start() is none
   expect initiator.start()?.message == :single(:promise(:initiator, bicycle()))
   expect initiator.start() is none
@@ -82,7 +82,7 @@ test "a responder that has seen a cancellation never signs" {
 }
 
 test "a responder that hasn't promised has nothing to ask, and takes no signature" {
-  var responder = Party.new(:responder, bicycle().text.value)
+  var responder = Party.new(:responder, bicycle_text)
   expect responder.time_out() is none
   expect responder.receive(:single(:signature(:initiator, bicycle()))) == :ignored(:unexpected)
 }
@@ -155,7 +155,7 @@ test "an initiator follows each cancellation but the last with an offer, and may
 
 // A responder that may use exchanges 1 to 5, and has promised in the second.
 fn in_second_exchange() -> Party {
-  var responder = Party.new(:responder, bicycle().text.value, Settings { attempts: 5 })
+  var responder = Party.new(:responder, bicycle_text, Settings { attempts: 5 })
   _ = responder.receive(offer(1))
   responder
 }
@@ -175,7 +175,7 @@ fn Party.takes_offer(edit self, canceled: Int) -> Bool {
 }
 
 test "a responder that hasn't promised takes an offer of any of the script's later exchanges" {
-  var responder = Party.new(:responder, bicycle().text.value, Settings { attempts: 5 })
+  var responder = Party.new(:responder, bicycle_text, Settings { attempts: 5 })
   canceled = each(-1..=6)
   expect responder.takes_offer(canceled) == (canceled is 1..=4)
 }
@@ -207,8 +207,7 @@ test "an offer on a different text is ignored as that, whatever else is wrong wi
 }
 
 test "no other pair is an offer" {
-  var responder =
-    Party.new(:responder, each(bicycle(), bargain()).text.value, Settings { attempts: 3 })
+  var responder = Party.new(:responder, each(bicycle_text, bargain_text), Settings { attempts: 3 })
   promise = Token.promise(:initiator, deal_in(2))
   message = each(
     Message.pair(:cancellation(1), promise),
@@ -229,7 +228,7 @@ test "an initiator takes no offer" {
 }
 
 test "a withdrawn party doesn't begin an exchange" {
-  var party = Party.new(each(Side.all), bicycle().text.value)
+  var party = Party.new(each(Side.all), bicycle_text)
   party.withdraw()
   expect party.start() is none and party.time_out() is none
   expect party.receive(:single(:promise(:initiator, bicycle())))

@@ -1,17 +1,14 @@
 import json
-import ./samples { whole_report }
+import ./samples { agreed, bicycle_text, disagreed, run, whole_report }
 import ./simulation { Action, Link }
 
-fn report(actions: [Action], responder_text: Str = "a deal") -> Text {
-  var simulation = Simulation.new(World.new("a deal", responder_text))
-  for action in actions { simulation.apply(action) }
-  simulation.finish()
-  whole_report(simulation, "a deal")
+fn report(actions: [Action], world: World = agreed()) -> Text {
+  whole_report(run(actions, world), bicycle_text)
 }
 
 test "a report has the trace, the evidence and the outcome" {
   expect report([]) == """
-    Contract "a deal"
+    Contract "A bicycle for $80"
 
        0s  alice sends alice's promise to bob
        1s  bob receives alice's promise
@@ -36,14 +33,14 @@ test "a report has the trace, the evidence and the outcome" {
 
     arbiter has issued nothing.
 
-    Both hold a binding contract on "a deal".
+    Both hold a binding contract on "A bicycle for $80".
 
     """
 }
 
 test "a report says why a message was ignored" {
-  expect report([], responder_text: "a steal") == """
-    Contract "a deal"
+  expect report([], disagreed()) == """
+    Contract "A bicycle for $80"
 
        0s  alice sends alice's promise to bob
        1s  bob receives alice's promise, and ignores it: it's on a different text
@@ -71,10 +68,9 @@ test "a report says why a message was ignored" {
 test "an outcome that may still change says so" {
   no_arbiter = Action.link(Link { from: :party(:initiator), to: :arbiter }, :cut)
   no_reply = Action.link(Link { from: :party(:responder), to: :party(:initiator) }, :cut)
-  expect report([no_arbiter], responder_text: "a steal")
-    .ends_with("\nNeither holds a binding contract so far.\n")
+  expect report([no_arbiter], disagreed()).ends_with("\nNeither holds a binding contract so far.\n")
   expect report([no_arbiter, :wait(2), no_reply]).ends_with(
-    "\nOnly bob holds a binding contract on \"a deal\". alice will get it on reaching the arbiter.\n"
+    "\nOnly bob holds a binding contract on \"{bicycle_text}\". alice will get it on reaching the arbiter.\n"
   )
 }
 
@@ -135,16 +131,14 @@ test "a character is escaped just if it's unseen or unsafe, and only one kind of
 
 test "no part of a report prints an unseen character" {
   text = unseen_chars().map(char => "{char}").join("")
-  var simulation = Simulation.new(World.new(text, text))
-  simulation.finish()
+  simulation = run([], World.new(text, text))
   expect whole_report(simulation, "another {text}").is_ascii()
 }
 
 test "every text in a report can be read back" (middle: Text) {
   heading = "1{middle}"
   signed = "2{middle}"
-  var simulation = Simulation.new(World.new(signed, signed))
-  simulation.finish()
+  simulation = run([], World.new(signed, signed))
   texts = whole_report(simulation, heading).lines().filter_map(line => {
     read_back(line[try line.find('"')..=try line.find_last('"')])
   })

@@ -1,17 +1,10 @@
 import ./party { Settings, Stage }
-import ./samples { bicycle }
+import ./samples { agreed, bicycle, run }
 
 const alice = Node.party(:initiator)
 const bob = Node.party(:responder)
 
 fn link(from: Node, to: Node, fault: Fault) -> Action { :link(Link { from, to }, fault) }
-
-fn run(actions: [Action], settings: Settings = Settings {}) -> Simulation {
-  var simulation = Simulation.new(World.new(bicycle().text.value, bicycle().text.value, settings))
-  for action in actions { simulation.apply(action) }
-  simulation.finish()
-  simulation
-}
 
 fn Simulation.stages(self) -> (Stage?, Stage?) {
   (@world.stage(:initiator), @world.stage(:responder))
@@ -147,7 +140,7 @@ test "a cheater does nothing by itself" {
 }
 
 test "a party that's already waiting when the simulation begins has a timer" {
-  var world = World.new(bicycle().text.value, bicycle().text.value)
+  var world = agreed()
   promise = world.start() else panic("the initiator opens")
   _ = world.deliver(promise)
   var simulation = Simulation.new(world)
@@ -156,15 +149,17 @@ test "a party that's already waiting when the simulation begins has a timer" {
 }
 
 test "a party resends every 10s, and only then asks the arbiter ever less often" {
-  simulation =
-    run([link(alice, bob, :cut), link(alice, :arbiter, :cut), :wait(100)], Settings { resends: 2 })
+  simulation = run(
+    [link(alice, bob, :cut), link(alice, :arbiter, :cut), :wait(100)],
+    agreed(Settings { resends: 2 }),
+  )
   expect simulation.timeouts(:initiator) == [10, 20, 30, 50, 90, 170]
 }
 
 test "each message has its own resends, which go on after the script's end" {
   simulation = run(
     [link(alice, bob, :cut), :wait(5), link(alice, bob, :mend), :wait(6), link(alice, bob, :cut)],
-    Settings { resends: 1 },
+    agreed(Settings { resends: 1 }),
   )
   expect simulation.timeouts(:initiator) == [10, 22, 32]
   expect simulation.timeouts(:responder) == [21, 31]

@@ -4,12 +4,11 @@ import random
 import ./audit { exchange_of, origin }
 import ./conduct
 import ./party { Settings }
-import ./samples { bargain, bicycle, whole_report }
+import ./samples { agreed, bargain, bargain_text, bicycle, bicycle_text, whole_report }
 import ./simulation { Action, Fault, Link, Simulation }
 import ./tokens { Deal, Message, Node, Side, Token }
 import ./world { World }
 
-const agreed_text: Text = bicycle().text.value
 const nodes: List<Node> = [:party(:initiator), :party(:responder), :arbiter]
 const to_bob = Link { from: :party(:initiator), to: :party(:responder) }
 const to_alice = Link { from: :party(:responder), to: :party(:initiator) }
@@ -91,7 +90,7 @@ type Story {
 fn conclude(
   take simulation: Simulation,
   ending: Ending,
-  responder_text: Str = agreed_text,
+  responder_text: Str = bicycle_text,
 ) -> Story {
   repair(edit simulation, ending)
   scripted = simulation.trace.size
@@ -123,8 +122,8 @@ fn stories(
   quitters: [Side] = [],
 ) -> List<Story> {
   var rng = random.new(seed)
-  responder_text = if rng.below(8) == 0 { bargain().text.value } else { bicycle().text.value }
-  var simulation = Simulation.new(World.new(bicycle().text.value, responder_text, settings))
+  responder_text = if rng.below(8) == 0 { bargain_text } else { bicycle_text }
+  var simulation = Simulation.new(World.new(bicycle_text, responder_text, settings))
 
   // Later exchanges are only reached if the first goes wrong.
   if settings.attempts > 1 and rng.below(3) > 0 {
@@ -196,7 +195,7 @@ fn judge(story: Story) {
     current = party.tokens.map(exchange_of).max() else 1
     expect party.heading.contains("is released")
       == (party.is_honest() and party.tokens.has("arbiter's cancellation{origin(current)}"))
-    text = if party.name == "bob" { story.responder_text } else { agreed_text }
+    text = if party.name == "bob" { story.responder_text } else { bicycle_text }
     rules = conduct.Rules { name: party.name, text, resends: story.settings.resends, attempts }
     state = conduct.check_party(trace, rules, story.scripted)
     expect party.heading.starts_with(
@@ -212,7 +211,7 @@ fn judge(story: Story) {
 
   var contracts = 0, fruitful = Set<Int>()
   for exchange in 1..=attempts {
-    for text in [bicycle().text.value, bargain().text.value] {
+    for text in [bicycle_text, bargain_text] {
       terms = "\"{text}\"{origin(exchange)}"
       holders = parties.count(party => party.shows_contract(terms))
       expect printed.contains("Both hold a binding contract on {terms}.") == (holders == 2)
@@ -296,9 +295,9 @@ test "the stories with resends and attempts reach the cases that matter" {
     }
   }
 
-  offer = "alice's promise on \"{agreed_text}\" from exchange 3 and arbiter's cancellation from exchange 2"
+  offer = "alice's promise on \"{bicycle_text}\" from exchange 3 and arbiter's cancellation from exchange 2"
   for phrase in [
-    "Both hold a binding contract on \"{agreed_text}\" from exchange 3.",
+    "Both hold a binding contract on \"{bicycle_text}\" from exchange 3.",
     "from exchange 2. alice will get it on reaching the arbiter",
     "from exchange 2. bob cheated",
     "bob receives {offer}\n",
@@ -337,8 +336,8 @@ test "the stories with withdrawals reach the cases that matter" {
   }
 
   for message in [
-    "alice's promise on \"{agreed_text}\"",
-    "bob's promise on \"{agreed_text}\"",
+    "alice's promise on \"{bicycle_text}\"",
+    "bob's promise on \"{bicycle_text}\"",
     "and arbiter's cancellation",
   ] {
     expect all.contains("{message}, and ignores it: it's no longer wanted")
@@ -346,7 +345,7 @@ test "the stories with withdrawals reach the cases that matter" {
 }
 
 test "whenever a party withdraws, and whichever link fails then, both are bound or neither" {
-  var simulation = agreed(Settings { resends: each(0, 1), attempts: 2 })
+  var simulation = Simulation.new(agreed(Settings { resends: each(0, 1), attempts: 2 }))
   if each(false, true) {
     // The first exchange is canceled, so that the second is the one that's under way.
     simulation.apply(:link(to_bob, :cut))
@@ -366,7 +365,7 @@ test "whenever a party withdraws, and whichever link fails then, both are bound 
 test "an alice who withdraws in time isn't bound, whenever she restarts" {
   withdrawal = each(0..=10)
   restarts = [each(0..=12), each(0..=12)]
-  var simulation = agreed()
+  var simulation = Simulation.new(agreed())
   simulation.apply(:link(to_alice, :cut))
   for second in 0..=12 {
     simulation.apply(:wait(if second == 0 { 0 } else { 1 }))
@@ -406,14 +405,10 @@ fn expect_no_arbiter(story: Story) {
   )
 }
 
-fn agreed(settings: Settings = Settings {}) -> Simulation {
-  Simulation.new(World.new(agreed_text, agreed_text, settings))
-}
-
 test "the arbiter hears nothing of a story in which every answer comes in time" (seed: u64) {
   var rng = random.new(seed)
   for to_bob_limit in u32(0)..=10 {
-    var simulation = agreed(pick(edit rng, [Settings {}, any_settings(seed)]))
+    var simulation = Simulation.new(agreed(pick(edit rng, [Settings {}, any_settings(seed)])))
     simulation.apply(:link(to_bob, :delay(to_bob_limit)))
     simulation.apply(:link(to_alice, :delay(10 - to_bob_limit)))
     for _ in 0..rng.below(40) {
@@ -432,7 +427,7 @@ test "the arbiter hears nothing of a story in which every answer comes in time" 
 test "a party turns to the arbiter just if a round trip takes over 10s" {
   there = u32(each(0..=12))
   back = u32(each(0..=12))
-  var simulation = agreed()
+  var simulation = Simulation.new(agreed())
   simulation.apply(:link(to_bob, :delay(there)))
   simulation.apply(:link(to_alice, :delay(back)))
   story = conclude(simulation, :untouched)
@@ -470,8 +465,8 @@ fn with_losses(take simulation: Simulation, losses: [Bool]) -> Simulation {
 test "the arbiter hears nothing if no more messages are lost than there are resends" {
   pattern = each(0..256)
   losses = List.filled_by(8, index => (pattern >> index) % 2 == 1)
-  story =
-    conclude(with_losses(agreed(Settings { resends: losses.count(it => it) }), losses), :untouched)
+  world = agreed(Settings { resends: losses.count(it => it) })
+  story = conclude(with_losses(Simulation.new(world), losses), :untouched)
   judge(story)
   expect story.printed.contains("the link loses") == (pattern % 16 != 0)
   expect_no_arbiter(story)

@@ -1,6 +1,4 @@
-import ./samples { bargain, bicycle, other_bicycle }
-
-fn agreed() -> World { World.new(bicycle().text.value, bicycle().text.value) }
+import ./samples { agreed, bargain, bicycle, disagreed, other_bicycle }
 
 // Delivers a message, then the reply to it, and so on, until `count` have been delivered.
 fn World.relay(edit self, first: Envelope?, count: Int = 4) {
@@ -39,7 +37,7 @@ test "wherever the exchange stops, and whoever asks first, both get the contract
 }
 
 test "parties with different texts get no contract" {
-  var world = World.new(bicycle().text.value, bargain().text.value)
+  var world = disagreed()
   world.open()
   world.ask_arbiter(:initiator)
   expect world.arbiter.rulings.get(1) == :cancellation(1)
@@ -96,10 +94,10 @@ test "a cheater can replay another exchange's tokens, to no effect" {
 }
 
 test "a cheater is handed just the tokens of the exchanges that aren't the script's" {
-  var world = World.new("a deal", "a deal", Settings { attempts: 3 })
+  var world = agreed(Settings { attempts: 3 })
   world.corrupt(:responder)
   exchange = each(-1..=5)
-  deal = Deal.new(exchange, "a deal")
+  deal = Deal { ..bicycle(), exchange }
   token = each(
     Token.promise(:initiator, deal),
     :signature(:initiator, deal),
