@@ -1,20 +1,6 @@
 // Checks the trace of a printed report against the rules in README.md and NOTES.md. It goes by the
 // words alone, and shares no code with the simulation.
-
-// For "10s  alice times out", the actor is "alice" and the deed is "times out".
-pub data Line { time: Int, actor: Text, deed: Text }
-
-pub fn read_trace(printed: Str) -> List<Line> {
-  paragraphs = printed.split_text("\n\n")
-  paragraph = paragraphs.get(1) else panic("a report has a trace")
-  paragraph.lines().filter(line => not line.is_blank()).filter_map(read_line)
-}
-
-fn read_line(line: Str) -> Line? {
-  (time, event) = line.trim().cut_text("s  ")
-  (actor, deed) = (try event).cut(' ')
-  Line { time: try time.to_int(), actor, deed: try deed }
-}
+import ./reader { Line, exchange_of, sent_message }
 
 // Whether the trace ends with this party and the arbiter up, and both links between them working.
 pub fn can_reach_arbiter(trace: [Line], name: Str) -> Bool {
@@ -34,15 +20,6 @@ fn ends_up(trace: [Line], name: Str) -> Bool {
 fn ends_working(trace: [Line], link: Str) -> Bool {
   latest = trace.last_where(line => line.deed == "{link} fails" or line.deed == "{link} works")
   latest is none or latest?.deed == "{link} works"
-}
-
-pub fn origin(exchange: Int) -> Text {
-  if exchange == 1 { "" } else { " from exchange {exchange}" }
-}
-
-pub fn exchange_of(token: Str) -> Int {
-  number = token.cut_text(" from exchange ").1 else return 1
-  number.to_int() else panic("an exchange has a number")
 }
 
 // Every exchange that the trace names and that isn't the script's has one note, lowest first. The
@@ -91,12 +68,6 @@ pub fn check_tokens(trace: [Line], name: Str, attempts: Int) -> Set<Text> {
   }
 
   held
-}
-
-// Returns what the line's actor sends, and to whom.
-fn sent_message(line: Line) -> (Str, Str)? {
-  (message, to) = (try line.deed.strip_prefix("sends ")).cut_text(" to ")
-  (message, try to)
 }
 
 type Link { to: Text, delay: Int = 1, is_cut: Bool = false, latest: Text = "" }

@@ -1,6 +1,6 @@
 // A plain model of an honest party, written from the rules in README.md. It follows the trace of a
 // printed report, and shares no code with the program. Every token there has to show its text.
-import ./audit { Line, exchange_of, origin }
+import ./reader { Line, exchange_of, origin }
 
 pub data Rules { name: Text, text: Text, resends: Int, attempts: Int }
 

@@ -1,9 +1,10 @@
 // Plays generated stories, and judges each from its printed report, as a user would. This covers
 // what the proofs leave out: the timers, the links, the crashes and the wording.
 import random
-import ./audit { exchange_of, origin }
+import ./audit
 import ./conduct
 import ./party { Settings }
+import ./reader { exchange_of, origin, read_report, read_trace }
 import ./samples { agreed, bargain, bargain_text, bicycle, bicycle_text, whole_report }
 import ./simulation { Action, Fault, Link, Simulation }
 import ./tokens { Deal, Message, Node, Side, Token }
@@ -147,35 +148,10 @@ fn stories(
   Ending.all.map(ending => conclude(simulation, ending, responder_text))
 }
 
-// One party's paragraph of the report.
-type Holdings { name: Text, heading: Text, tokens: List<Text> }
-
-fn holdings(printed: Str, name: Str) -> Holdings {
-  lines = paragraph(printed, "{name} is ")
-  Holdings { name, heading: lines[0], tokens: listed(lines) }
-}
-
-fn paragraph(printed: Str, opening: Str) -> List<Text> {
-  found = printed.split_text("\n\n").first_where(part => part.starts_with(opening))
-    else panic("each node has a paragraph")
-  found.lines().map(line => "{line.trim()}")
-}
-
-fn listed(lines: [Text]) -> List<Text> { copy lines[1..] }
-
-fn Holdings.is_honest(self) -> Bool { @heading.contains(" is honest,") }
-
-// `terms` is a text and an exchange, in the report's words.
-fn Holdings.shows_contract(self, terms: Str) -> Bool {
-  @tokens.has("arbiter's completion on {terms}") or ["alice", "bob"].all(name => {
-    @tokens.has("{name}'s signature on {terms}")
-      or @tokens.has("anything that {name} cares to sign")
-  })
-}
-
 fn judge(story: Story) {
   printed = story.printed
-  trace = audit.read_trace(printed)
+  report = read_report(printed)
+  trace = report.trace
   attempts = story.settings.attempts
   rulings =
     printed.lines().filter_map(line => line.cut_text("arbiter sends ").1?.cut_text(" to ").0)
@@ -187,8 +163,8 @@ fn judge(story: Story) {
   audit.check_notes(printed, trace, attempts)
   issued =
     audit.check_tokens(trace, "arbiter", attempts).filter(token => token.starts_with("arbiter's"))
-  expect Set.of(listed(paragraph(printed, "arbiter has issued"))) == issued
-  parties = [holdings(printed, "alice"), holdings(printed, "bob")]
+  expect Set.of(report.issued) == issued
+  parties = report.parties
   for party in parties {
     evidence = party.tokens.filter(token => not token.starts_with("anything"))
     expect Set.of(evidence) == audit.check_tokens(trace, party.name, attempts)
@@ -206,7 +182,7 @@ fn judge(story: Story) {
       }
     )
     if story.ending == :rebooted { expect audit.can_reach_arbiter(trace, party.name) }
-    if party.heading.contains("waiting") { expect not audit.can_reach_arbiter(trace, party.name) }
+    if party.is_waiting() { expect not audit.can_reach_arbiter(trace, party.name) }
   }
 
   var contracts = 0, fruitful = Set<Int>()
@@ -222,14 +198,14 @@ fn judge(story: Story) {
       for party in parties {
         if not party.is_honest() { continue }
         expect party.tokens.has("{party.name}'s promise on {terms}")
-        if party.heading.contains("waiting") { continue }
+        if party.is_waiting() { continue }
         expect party.shows_contract(terms) and party.heading.contains("is bound")
       }
     }
   }
 
   if parties.any(party => party.is_honest()) { expect fruitful.size <= 1 }
-  is_open = parties.any(party => party.heading.contains("waiting"))
+  is_open = parties.any(party => party.is_waiting())
   expect printed.ends_with(
     "Neither holds a binding contract{if is_open { " so far" } else { "" }}.\n"
   ) == (contracts == 0)
@@ -397,7 +373,7 @@ fn any_harmless_actions(edit rng: random.Rng, to_bob_limit: u32) -> List<Action>
 }
 
 fn expect_no_arbiter(story: Story) {
-  trace = audit.read_trace(story.printed)
+  trace = read_trace(story.printed)
   expect not trace.any(line => line.deed.contains("arbiter's"))
   expect not trace.any(line => line.deed.starts_with("sends") and line.deed.ends_with("arbiter"))
   expect story.printed.ends_with(
