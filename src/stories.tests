@@ -1,10 +1,9 @@
 // Plays generated stories, and judges each from its printed report, as a user would. This covers
 // what the proofs leave out: the timers, the links, the crashes and the wording.
 import random
-import ./audit
-import ./conduct
+import ./audit { Story, judge }
 import ./party { Settings }
-import ./reader { exchange_of, origin, read_report, read_trace }
+import ./reader { read_trace }
 import ./samples { agreed, bargain, bargain_text, bicycle, bicycle_text, whole_report }
 import ./simulation { Action, Fault, Link, Simulation }
 import ./tokens { Deal, Message, Node, Side, Token }
@@ -79,15 +78,6 @@ fn repair(edit simulation: Simulation, ending: Ending) {
   }
 }
 
-// `scripted` is how many lines the trace had when the script ended.
-type Story {
-  printed: Text,
-  scripted: Int,
-  ending: Ending,
-  responder_text: Text,
-  settings: Settings,
-}
-
 fn conclude(
   take simulation: Simulation,
   ending: Ending,
@@ -100,10 +90,11 @@ fn conclude(
   // No deal has an empty text, so every token is printed with its own.
   Story {
     printed: whole_report(simulation, ""),
-    scripted,
-    ending,
     responder_text,
-    settings: simulation.world.settings,
+    resends: simulation.world.settings.resends,
+    attempts: simulation.world.settings.attempts,
+    scripted,
+    is_rebooted: ending == :rebooted,
   }
 }
 
@@ -146,69 +137,6 @@ fn stories(
   }
 
   Ending.all.map(ending => conclude(simulation, ending, responder_text))
-}
-
-fn judge(story: Story) {
-  printed = story.printed
-  report = read_report(printed)
-  trace = report.trace
-  attempts = story.settings.attempts
-  rulings =
-    printed.lines().filter_map(line => line.cut_text("arbiter sends ").1?.cut_text(" to ").0)
-  for exchange in 1..=attempts {
-    expect Set.of(rulings.filter(ruling => exchange_of(ruling) == exchange)).size <= 1
-  }
-
-  audit.check_links(trace)
-  audit.check_notes(printed, trace, attempts)
-  issued =
-    audit.check_tokens(trace, "arbiter", attempts).filter(token => token.starts_with("arbiter's"))
-  expect Set.of(report.issued) == issued
-  parties = report.parties
-  for party in parties {
-    evidence = party.tokens.filter(token => not token.starts_with("anything"))
-    expect Set.of(evidence) == audit.check_tokens(trace, party.name, attempts)
-    current = party.tokens.map(exchange_of).max() else 1
-    expect party.heading.contains("is released")
-      == (party.is_honest() and party.tokens.has("arbiter's cancellation{origin(current)}"))
-    text = if party.name == "bob" { story.responder_text } else { bicycle_text }
-    rules = conduct.Rules { name: party.name, text, resends: story.settings.resends, attempts }
-    state = conduct.check_party(trace, rules, story.scripted)
-    expect party.heading.starts_with(
-      if state is some(words) {
-        "{party.name} is honest, {words},"
-      } else {
-        "{party.name} is cheating,"
-      }
-    )
-    if story.ending == :rebooted { expect audit.can_reach_arbiter(trace, party.name) }
-    if party.is_waiting() { expect not audit.can_reach_arbiter(trace, party.name) }
-  }
-
-  var contracts = 0, fruitful = Set<Int>()
-  for exchange in 1..=attempts {
-    for text in [bicycle_text, bargain_text] {
-      terms = "\"{text}\"{origin(exchange)}"
-      holders = parties.count(party => party.shows_contract(terms))
-      expect printed.contains("Both hold a binding contract on {terms}.") == (holders == 2)
-      expect printed.contains(" holds a binding contract on {terms}.") == (holders == 1)
-      if holders > 0 or issued.has("arbiter's completion on {terms}") { fruitful.add(exchange) }
-      if holders == 0 { continue }
-      contracts += 1
-      for party in parties {
-        if not party.is_honest() { continue }
-        expect party.tokens.has("{party.name}'s promise on {terms}")
-        if party.is_waiting() { continue }
-        expect party.shows_contract(terms) and party.heading.contains("is bound")
-      }
-    }
-  }
-
-  if parties.any(party => party.is_honest()) { expect fruitful.size <= 1 }
-  is_open = parties.any(party => party.is_waiting())
-  expect printed.ends_with(
-    "Neither holds a binding contract{if is_open { " so far" } else { "" }}.\n"
-  ) == (contracts == 0)
 }
 
 const casts: List<List<Side>> = [[], [:initiator], [:responder], [:initiator, :responder]]
