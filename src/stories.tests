@@ -7,31 +7,53 @@ import ./reader { read_trace }
 import ./samples { agreed, bicycle_text }
 import ./simulation { Fault, Simulation }
 import ./storyteller {
-  Ending, any_harmless_actions, any_settings, conclude, pick, stories, to_alice, to_bob,
+  Ending, Mix, any_harmless_actions, any_settings, casts, conclude, pick, stories, to_alice, to_bob,
   with_losses,
 }
-import ./tokens { Side }
 
-const casts: List<List<Side>> = [[], [:initiator], [:responder], [:initiator, :responder]]
+fn judge_all(drawn: [Story]) {
+  for story in drawn { judge(story) }
+}
 
+// Each mix has a test of its own, since a test that did them all would get a fifth of the seeds.
 test "every story ends fairly once the arbiter can be reached" (seed: u64) {
-  for cheaters in casts {
-    for story in stories(seed, cheaters) { judge(story) }
-  }
+  judge_all(stories(seed, :plain))
+}
+
+test "so does every story with resends and attempts" (seed: u64) {
+  judge_all(stories(seed, :retrying))
+}
+
+test "so does every story in which alice may withdraw" (seed: u64) {
+  judge_all(stories(seed, :alice_withdraws))
+}
+
+test "so does every story in which bob may withdraw" (seed: u64) {
+  judge_all(stories(seed, :bob_withdraws))
+}
+
+test "so does every story in which both may withdraw" (seed: u64) {
+  judge_all(stories(seed, :both_withdraw))
 }
 
 test "the stories reach the cases that matter" {
+  (mix, phrases) = each(
+    (Mix.plain, plain_phrases()),
+    (Mix.retrying, retrying_phrases()),
+    (Mix.both_withdraw, withdrawal_phrases()),
+  )
   var all = ""
-  for seed in 0..300 {
-    for cheaters in casts {
-      for story in stories(u64(seed), cheaters) {
-        judge(story)
-        all += story.printed
-      }
-    }
+  for seed in u64(0)..300 {
+    drawn = stories(seed, mix)
+    judge_all(drawn)
+    for story in drawn { all += story.printed }
   }
 
-  for phrase in [
+  for phrase in phrases { expect all.contains(phrase) }
+}
+
+fn plain_phrases() -> List<Text> {
+  [
     "Both hold",
     "Only alice holds",
     "Only bob holds",
@@ -46,30 +68,12 @@ test "the stories reach the cases that matter" {
     "bob sends arbiter's completion",
     "never happened.\nNote: exchange 0 isn't",
     "make no contract.\nNote: exchange 2 isn't",
-  ] {
-    expect all.contains(phrase)
-  }
+  ]
 }
 
-test "so does every story with resends and attempts" (seed: u64) {
-  for cheaters in casts {
-    for story in stories(seed, cheaters, any_settings(seed)) { judge(story) }
-  }
-}
-
-test "the stories with resends and attempts reach the cases that matter" {
-  var all = ""
-  for seed in u64(0)..300 {
-    for cheaters in casts {
-      for story in stories(seed, cheaters, any_settings(seed)) {
-        judge(story)
-        all += story.printed
-      }
-    }
-  }
-
+fn retrying_phrases() -> List<Text> {
   offer = "alice's promise on \"{bicycle_text}\" from exchange 3 and arbiter's cancellation from exchange 2"
-  for phrase in [
+  [
     "Both hold a binding contract on \"{bicycle_text}\" from exchange 3.",
     "from exchange 2. alice will get it on reaching the arbiter",
     "from exchange 2. bob cheated",
@@ -78,33 +82,14 @@ test "the stories with resends and attempts reach the cases that matter" {
     "bob receives {offer}, and ignores it: it's on a different text",
     "alice crashes before sending {offer}",
     "alice can't forge arbiter's cancellation from exchange 2",
-  ] {
-    expect all.contains(phrase)
-  }
+  ]
 }
 
-test "so does every story with withdrawals" (seed: u64) {
-  for cheaters in casts {
-    for quitters in casts[1..] {
-      for story in stories(seed, cheaters, any_settings(seed), quitters) { judge(story) }
-    }
-  }
-}
-
-test "the stories with withdrawals reach the cases that matter" {
-  var all = ""
-  for seed in u64(0)..300 {
-    for cheaters in casts {
-      for story in stories(seed, cheaters, any_settings(seed), Side.all) {
-        judge(story)
-        all += story.printed
-      }
-    }
-  }
-
+fn withdrawal_phrases() -> List<Text> {
+  var phrases = List<Text>()
   for name in ["alice", "bob"] {
     for state in ["hasn't promised", "is still waiting", "is bound", "is released"] {
-      expect all.contains("{name} is honest, has withdrawn, {state},")
+      phrases.push("{name} is honest, has withdrawn, {state},")
     }
   }
 
@@ -113,8 +98,10 @@ test "the stories with withdrawals reach the cases that matter" {
     "bob's promise on \"{bicycle_text}\"",
     "and arbiter's cancellation",
   ] {
-    expect all.contains("{message}, and ignores it: it's no longer wanted")
+    phrases.push("{message}, and ignores it: it's no longer wanted")
   }
+
+  phrases
 }
 
 test "whenever a party withdraws, and whichever link fails then, both are bound or neither" {

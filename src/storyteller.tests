@@ -105,13 +105,26 @@ fn withdraw(edit simulation: Simulation, side: Side, is_racing: Bool) {
   for fault in [Fault.mend, :delay(0), :repeat] { simulation.apply(:link(link, fault)) }
 }
 
-// Plays one story, and gives it each ending. The `quitters` may withdraw at any point.
-pub fn stories(
-  seed: u64,
-  cheaters: [Side],
-  settings: Settings = Settings {},
-  quitters: [Side] = [],
-) -> List<Story> {
+// Each choice of parties: neither, one or both.
+pub const casts: List<List<Side>> = [[], [:initiator], [:responder], [:initiator, :responder]]
+
+// What a story may have, besides faults and cheating. The `quitters` may withdraw at any point.
+pub table Mix     | has_settings: Bool | quitters: [Side] {
+  plain           | false              | []
+  retrying        | true               | []
+  alice_withdraws | true               | [:initiator]
+  bob_withdraws   | true               | [:responder]
+  both_withdraw   | true               | [:initiator, :responder]
+}
+
+// A seed's stories, with each choice of cheaters and each ending.
+pub fn stories(seed: u64, mix: Mix) -> List<Story> {
+  settings = if mix.has_settings { any_settings(seed) } else { Settings {} }
+  casts.flat_map(cheaters => play_story(seed, cheaters, settings, mix.quitters))
+}
+
+// Plays one story, and gives it each ending.
+fn play_story(seed: u64, cheaters: [Side], settings: Settings, quitters: [Side]) -> List<Story> {
   var rng = random.new(seed)
   responder_text = if rng.below(8) == 0 { bargain_text } else { bicycle_text }
   var simulation = Simulation.new(World.new(bicycle_text, responder_text, settings))
