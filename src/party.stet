@@ -143,10 +143,11 @@ pub fn Party.stage(self) -> Stage {
 pub fn Party.start(edit self) -> Envelope? {
   claim if result is some(sent) { sent.to != :arbiter and not @has_withdrawn }
 
-  if @side != :initiator or @stage() != :idle or @has_withdrawn { return none }
-  @evidence.add(:promise(@side, @deal))
-  @resends_left = @settings.resends
-  @latest_message()
+  if @may_start() { @say(:promise(@side, @deal), heard: none) } else { none }
+}
+
+fn Party.may_start(self) -> Bool {
+  @side == :initiator and @stage() == :idle and not @has_withdrawn
 }
 
 // An initiator gives up its resends, so its next timeout goes to the arbiter. If it has signed,
@@ -225,54 +226,31 @@ pub fn Party.receive(edit self, message: Message) -> Reaction {
       and answers(result, :initiator, :promise(:responder, offered))
   }
 
-  match message {
-    :single(token) => @receive_token(token)
-    :pair(:promise(:initiator, offered), :cancellation(canceled))
-      if @side == :responder
-        and @settings.has_next(canceled)
-        and offered.exchange == canceled + 1 => @receive_offer(offered, canceled)
-    :pair(_, _) => :ignored(:unexpected)
-  }
+  if @resends_left > 0 and @is_reminder(message) { return :kept(@resend()) }
+  if @objection_to(message) is some(objection) { return :ignored(objection) }
+  if @reply_to(message) is some(reply) { return :kept(@say(reply, heard: message)) }
+  @evidence.extend(message.tokens())
+  :kept(none)
 }
 
 pub spec fn answers(reaction: Reaction, to: Side, token: Token) -> Bool {
   reaction is :kept(some(reply)) and reply.to == :party(to) and reply.message == :single(token)
 }
 
-fn Party.receive_token(edit self, token: Token) -> Reaction {
-  if token.exchange() != @deal.exchange { return :ignored(:other_exchange) }
-  if token.deal() is some(deal) and deal != @deal { return :ignored(:other_text) }
-  if @is_reminder(token) and @resends_left > 0 { return :kept(@resend()) }
-  if not @awaits(token) { return :ignored(:unexpected) }
-  if @has_withdrawn and token is :promise(_, _) { return :ignored(:unwanted) }
+// Saves the party's next token, with the message that it answers, refills the resends and returns
+// what to send. That's one step, since no party may be left holding just half of it.
+fn Party.say(edit self, own: Token, heard: Message?) -> Envelope {
+  proved require if heard is some(message) {
+    @objection_to(message) is none and @reply_to(message) == own
+  } else {
+    @may_start() and own == :promise(@side, @deal)
+  }
 
-  answer = @reply_to(token)
-  @evidence.add(token)
-  reply = answer else return :kept(none)
-  @deal.exchange = reply.exchange()
-  @evidence.add(reply)
+  if heard is some(message) { @evidence.extend(message.tokens()) }
+  @deal.exchange = own.exchange()  // Making an offer, or taking one, moves it to a later exchange.
+  @evidence.add(own)
   @resends_left = @settings.resends
-  :kept(@latest_message())
-}
-
-// A responder only leaves an exchange that can't bind it any more, so it's never bound twice.
-fn Party.receive_offer(edit self, offered: Deal, canceled: Int) -> Reaction {
-  proved require @side == :responder
-    and @settings.has_next(canceled)
-    and offered.exchange == canceled + 1
-
-  if offered.text != @deal.text { return :ignored(:other_text) }
-  stage = @stage()
-  may_leave = if stage.is_waiting { canceled == @deal.exchange } else { stage != :bound }
-  if offered.exchange <= @deal.exchange or not may_leave { return :ignored(:unexpected) }
-  if @has_withdrawn { return :ignored(:unwanted) }
-
-  @deal.exchange = offered.exchange
-  @evidence.add(:promise(:initiator, @deal))
-  @evidence.add(:cancellation(canceled))
-  @evidence.add(:promise(:responder, @deal))
-  @resends_left = @settings.resends
-  :kept(@latest_message())
+  @latest_message()
 }
 
 // Resends, or else turns to the arbiter. Asking again does no harm, so this can be called until
@@ -290,6 +268,34 @@ pub fn Party.time_out(edit self) -> Envelope? {
   }
 }
 
+// Why the party would ignore a message, or none if it would keep it.
+fn Party.objection_to(self, message: Message) -> Objection? {
+  match message {
+    :single(token) => @objection_to_token(token)
+    :pair(:promise(:initiator, offered), :cancellation(canceled))
+      if @side == :responder
+        and @settings.has_next(canceled)
+        and offered.exchange == canceled + 1 => @objection_to_offer(offered, canceled)
+    :pair(_, _) => :unexpected
+  }
+}
+
+fn Party.objection_to_token(self, token: Token) -> Objection? {
+  if token.exchange() != @deal.exchange { return :other_exchange }
+  if token.deal() is some(deal) and deal != @deal { return :other_text }
+  if not @awaits(token) { return :unexpected }
+  if @has_withdrawn and token is :promise(_, _) { :unwanted } else { none }
+}
+
+// A responder only leaves an exchange that can't bind it any more, so it's never bound twice.
+fn Party.objection_to_offer(self, offered: Deal, canceled: Int) -> Objection? {
+  if offered.text != @deal.text { return :other_text }
+  stage = @stage()
+  may_leave = if stage.is_waiting { canceled == @deal.exchange } else { stage != :bound }
+  if offered.exchange <= @deal.exchange or not may_leave { return :unexpected }
+  if @has_withdrawn { :unwanted } else { none }
+}
+
 // An initiator that's canceling mustn't take a late promise. It would sign in reply, and the
 // arbiter might then refuse it the contract that the responder has.
 fn Party.awaits(self, token: Token) -> Bool {
@@ -305,23 +311,32 @@ fn Party.awaits(self, token: Token) -> Bool {
 
 // A responder that has signed never times out. A repeat of the initiator's signature is its only
 // sign that its own may have been lost.
-fn Party.is_reminder(self, token: Token) -> Bool {
+fn Party.is_reminder(self, message: Message) -> Bool {
   @side == :responder
-    and token is :signature(:initiator, _)
+    and message is :single(:signature(:initiator, deal))
+    and deal == @deal
     and @evidence.has(:signature(:responder, @deal))
 }
 
-fn Party.reply_to(self, token: Token) -> Token? {
-  match token {
-    :promise(:initiator, _) => :promise(:responder, @deal)
-    :promise(:responder, _) => :signature(:initiator, @deal)
-    :signature(:initiator, _) => :signature(:responder, @deal)
-    :cancellation(exchange)
-      if @side == :initiator and @settings.has_next(exchange) and not @has_withdrawn =>
-        :promise(:initiator, Deal { ..@deal, exchange: exchange + 1 })
-    :signature(:responder, _) | :cancel_request(_, _) | :cancellation(_) | :completion(_) => none
+// The token that the party writes in answer to a message that it keeps.
+fn Party.reply_to(self, message: Message) -> Token? {
+  match message {
+    :single(:promise(:initiator, _)) => :promise(:responder, @deal)
+    :single(:promise(:responder, _)) => :signature(:initiator, @deal)
+    :single(:signature(:initiator, _)) => :signature(:responder, @deal)
+    // An offer is born here. `latest_message` sends this promise together with the cancellation.
+    :single(:cancellation(canceled)) if @may_offer_after(canceled) => @promise_in(canceled + 1)
+    // The responder takes that offer.
+    :pair(:promise(_, offered), _) => @promise_in(offered.exchange)
+    else => none
   }
 }
+
+fn Party.may_offer_after(self, canceled: Int) -> Bool {
+  @side == :initiator and @settings.has_next(canceled) and not @has_withdrawn
+}
+
+fn Party.promise_in(self, exchange: Int) -> Token { :promise(@side, Deal { ..@deal, exchange }) }
 
 fn Party.resend(edit self) -> Envelope {
   @resends_left -= 1
