@@ -10,6 +10,7 @@
 // next with an offer: its new promise, and the cancellation to show that the last one is off.
 //
 // A party that has withdrawn makes no new promise, but still answers for one that it has made.
+import ./replies
 import ./terms
 import ./tokens { Deal, Envelope, Message, Side, Token, binds, first_exchange }
 
@@ -178,27 +179,6 @@ pub fn Party.receive(edit self, message: Message) -> Reaction {
   // A withdrawn initiator answers nothing.
   claim if @side == :initiator and @has_withdrawn { result is not :kept(some(_)) }
 
-  // It answers the other's promise, and then its signature, as the four messages go.
-  claim if @side == :initiator
-      and not old @has_withdrawn
-      and (old self).stage() == :offered
-      and message == :single(:promise(:responder, old @deal)) {
-    @deal == old @deal
-      and @stage() == :committed
-      and answers(result, :responder, :signature(:initiator, @deal))
-  }
-
-  claim if (old self).stage() == :committed
-      and message == :single(:signature(@side.other(), old @deal)) {
-    @deal == old @deal
-      and @stage() == :bound
-      and if @side == :responder {
-        answers(result, :initiator, :signature(:responder, @deal))
-      } else {
-        result == :kept(none)
-      }
-  }
-
   // It takes any ruling that it's waiting for.
   claim if (old self).stage().is_waiting
       and message is :single(ruling)
@@ -206,35 +186,14 @@ pub fn Party.receive(edit self, message: Message) -> Reaction {
     @evidence.has(ruling)
   }
 
-  // An initiator that has attempts left answers a cancellation with an offer.
-  claim if @side == :initiator
-      and not old @has_withdrawn
-      and (old self).stage().is_waiting
-      and (old @deal).exchange < @settings.attempts
-      and message == :single(:cancellation((old @deal).exchange)) {
-    @deal.exchange == (old @deal).exchange + 1
-      and @stage() == :offered
-      and result is :kept(some(offer))
-      and offer.to == :party(:responder)
-      and offer.message == :pair(:promise(:initiator, @deal), :cancellation((old @deal).exchange))
-  }
-
-  // A responder that takes an offer moves to its exchange, and answers with its promise.
-  claim if message is :pair(:promise(_, offered), _) and result is :kept(_) {
-    @deal == offered
-      and @stage() == :committed
-      and answers(result, :initiator, :promise(:responder, offered))
-  }
+  // The claims above keep a party safe. This one only serves progress.stet.
+  claim replies.moves_on(old self, self, message, result)
 
   if @resends_left > 0 and @is_reminder(message) { return :kept(@resend()) }
   if @objection_to(message) is some(objection) { return :ignored(objection) }
   if @reply_to(message) is some(reply) { return :kept(@say(reply, heard: message)) }
   @evidence.extend(message.tokens())
   :kept(none)
-}
-
-pub spec fn answers(reaction: Reaction, to: Side, token: Token) -> Bool {
-  reaction is :kept(some(reply)) and reply.to == :party(to) and reply.message == :single(token)
 }
 
 // Saves the party's next token, with the message that it answers, refills the resends and returns
