@@ -164,10 +164,7 @@ pub fn Party.receive(edit self, message: Message) -> Reaction {
 
   // It only sends what it has saved, and saves nothing of another's that wasn't in the message.
   claim if result is :kept(some(reply)) {
-    reply.from == :party(@side) and match reply.message {
-      :single(token) => @evidence.has(token)
-      :pair(first, second) => @evidence.has(first) and @evidence.has(second)
-    }
+    reply.from == :party(@side) and terms.each_token(reply.message, token => @evidence.has(token))
   }
 
   claim every token in @evidence {

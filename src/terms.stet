@@ -29,6 +29,14 @@ pub spec fn carries(message: Message, token: Token) -> Bool {
   }
 }
 
+// Whether something is true of each token of a message.
+pub spec fn each_token(message: Message, is_so: fn(Token) -> Bool) -> Bool {
+  match message {
+    :single(only) => is_so(only)
+    :pair(first, second) => is_so(first) and is_so(second)
+  }
+}
+
 // Whether a side could lay this token before a court.
 pub spec fn can_show(world: World, side: Side, token: Token) -> Bool {
   match player(world, side) {

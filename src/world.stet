@@ -33,10 +33,7 @@ pub type World {
     every token in @player(side).evidence() { @came_by(:party(side), token) }
   }
   claim every envelope in @sent {
-    match envelope.message {
-      :single(token) => @may_send(envelope.from, token)
-      :pair(first, second) => @may_send(envelope.from, first) and @may_send(envelope.from, second)
-    }
+    terms.each_token(envelope.message, token => @may_send(envelope.from, token))
   }
   claim every _, ruling in @arbiter.rulings { @was_asked_for(ruling) }
   claim every method except [seat, deliver] { identical(@given, old @given) }
@@ -89,10 +86,7 @@ pub spec fn World.is_grounded(self, ruling: Token) -> Bool {
 }
 
 pub spec fn World.is_genuine_message(self, message: Message) -> Bool {
-  match message {
-    :single(token) => @is_genuine(token)
-    :pair(first, second) => @is_genuine(first) and @is_genuine(second)
-  }
+  terms.each_token(message, token => @is_genuine(token))
 }
 
 pub spec fn World.came_by(self, node: Node, token: Token) -> Bool {
@@ -114,10 +108,7 @@ pub spec fn World.was_asked_for(self, ruling: Token) -> Bool {
 }
 
 spec fn with_delivery(given: SpecSet<(Node, Token)>, envelope: Envelope) -> SpecSet<(Node, Token)> {
-  match envelope.message {
-    :single(token) => given.with_key((envelope.to, token))
-    :pair(first, second) => given.with_key((envelope.to, first)).with_key((envelope.to, second))
-  }
+  given.union(SpecSet.of(envelope.message.tokens().map(token => (envelope.to, token))))
 }
 
 // What a node did with a message.
@@ -258,13 +249,7 @@ pub fn World.deliver(edit self, envelope: Envelope) -> Delivery {
     }
   }
 
-  claim if envelope.to is :party(side)
-      and (old self).player(side) is :honest(before)
-      and before.stage() != :idle
-      and envelope.message is :single(ruling)
-      and @arbiter.rulings.get(before.deal.exchange) == ruling {
-    terms.is_settled(self, side, before.deal)
-  }
+  claim if envelope.to is :party(side) { @is_settled_by(envelope.message, side, old self) }
 
   @given = proof_only(with_delivery(@given, envelope))
   match envelope.to {
@@ -273,22 +258,25 @@ pub fn World.deliver(edit self, envelope: Envelope) -> Delivery {
   }
 }
 
-spec fn World.has_reached(self, node: Node, message: Message) -> Bool {
-  match message {
-    :single(token) => @given.has((node, token))
-    :pair(first, second) => @given.has((node, first)) and @given.has((node, second))
+// If the message is the ruling on the exchange that an honest party had promised in, then that
+// exchange is now settled for the party.
+pub spec fn World.is_settled_by(self, message: Message, side: Side, earlier: World) -> Bool {
+  if earlier.player(side) is :honest(before)
+      and before.stage() != :idle
+      and message is :single(ruling)
+      and @arbiter.rulings.get(before.deal.exchange) == ruling {
+    terms.is_settled(self, side, before.deal)
   }
+}
+
+spec fn World.has_reached(self, node: Node, message: Message) -> Bool {
+  terms.each_token(message, token => @given.has((node, token)))
 }
 
 fn World.hand_over(edit self, side: Side, envelope: Envelope) -> Delivery {
   proved require @sent.has(envelope) and @has_reached(:party(side), envelope.message)
 
-  claim if (old self).player(side) is :honest(before)
-      and before.stage() != :idle
-      and envelope.message is :single(ruling)
-      and @arbiter.rulings.get(before.deal.exchange) == ruling {
-    terms.is_settled(self, side, before.deal)
-  }
+  claim @is_settled_by(envelope.message, side, old self)
 
   prove @is_genuine_message(envelope.message)
   prove if @player(side) is :honest(party)
@@ -332,11 +320,7 @@ pub fn World.send_by_hand(edit self, side: Side, to: Node, message: Message) -> 
   require not @is_honest(side)
 
   // A cheater can send whatever it holds, so the guarantees don't rest on a tame one.
-  claim succeeds == match message {
-    :single(token) => terms.can_show(old self, side, token)
-    :pair(first, second) =>
-      terms.can_show(old self, side, first) and terms.can_show(old self, side, second)
-  }
+  claim succeeds == terms.each_token(message, token => terms.can_show(old self, side, token))
 
   for token in message.tokens() {
     if not @holds(side, token) { fail Forgery { token } }
