@@ -1,6 +1,9 @@
 // What the protocol promises its users. Each claim is about any World at all, so it holds after
 // every sequence of delays, losses, crashes and lies. Nothing here is called by the command.
-part progress
+//
+// Each `pub` proof or function is a promise to users. A name that begins with `lemma_` is only a
+// step in their proofs, and those are in lemmas.stet.
+part lemmas, progress
 
 import ./arbiter { is_request }
 import ./party { Settings, Stage, is_about }
@@ -26,58 +29,25 @@ pub proof fn never_sends_both_rulings(world: World, one: Envelope, other: Envelo
     and carries(other.message, :completion(deal)))
 }
 
-// If anyone holds a contract, an honest party has promised that very text.
-pub proof fn bound_only_as_promised(world: World, honest: Side, holder: Side, deal: Deal) {
-  require has_contract(world, holder, deal)
+// If anyone holds a contract, or the arbiter has completed one, an honest party has promised that
+// very text in its current exchange.
+pub proof fn bound_only_as_promised(world: World, honest: Side, deal: Deal) {
+  require is_concluded(world, deal)
 
   claim if player(world, honest) is :honest(party) {
     party.deal == deal and party.evidence.has(:promise(honest, deal))
   }
 
-  contracts_have_roots(world, honest, holder, deal)
-  only_current_deal_binds(world, honest, deal)
-}
-
-// Whether an honest party has signed this deal, or the arbiter has completed it.
-spec fn is_exposed(world: World, honest: Side, deal: Deal) -> Bool {
-  is_own(world, deal.exchange)
-    and (can_show(world, honest, :signature(honest, deal))
-      or world.arbiter.rulings.get(deal.exchange) == :completion(deal))
-}
-
-proof fn contracts_have_roots(world: World, honest: Side, holder: Side, deal: Deal) {
-  require has_contract(world, holder, deal)
-
-  claim if is_honest(world, honest) { is_exposed(world, honest, deal) }
-}
-
-proof fn only_current_deal_binds(world: World, honest: Side, deal: Deal) {
-  claim if player(world, honest) is :honest(party) and is_exposed(world, honest, deal) {
-    party.deal == deal and party.evidence.has(:promise(honest, deal))
+  // Whoever holds the contract, the honest side signed it or the arbiter completed it.
+  if has_contract(world, :initiator, deal) {
+    lemma_contract_needs_exposure(world, honest, :initiator, deal)
   }
 
-  :honest(party) = player(world, honest) else return
-  if not is_exposed(world, honest, deal) { return }
-  ruling = world.arbiter.rulings.get(deal.exchange)
-  prove if party.evidence.has(:cancellation(deal.exchange)) {
-    ruling == :cancellation(deal.exchange)
+  if has_contract(world, :responder, deal) {
+    lemma_contract_needs_exposure(world, honest, :responder, deal)
   }
 
-  if ruling == :completion(deal) {
-    prove world.is_grounded(:completion(deal))
-    prove party.evidence.has(:promise(honest, deal))
-    prove is_about(:promise(honest, deal), party.deal)
-    prove deal.exchange == party.deal.exchange
-  } else {
-    prove is_about(:signature(honest, deal), party.deal)
-    prove if ruling == :cancellation(deal.exchange) {
-      world.is_grounded(:cancellation(deal.exchange))
-    }
-
-    prove deal.exchange == party.deal.exchange
-  }
-
-  prove party.deal == deal
+  lemma_only_current_deal_is_exposed(world, honest, deal)
 }
 
 // An exchange never yields a contract once an honest party has been told that it's off. It keeps
@@ -87,7 +57,7 @@ pub proof fn safe_to_walk_away(world: World, honest: Side, holder: Side, deal: D
 
   claim not has_contract(world, holder, deal)
 
-  if has_contract(world, holder, deal) { bound_only_as_promised(world, honest, holder, deal) }
+  if has_contract(world, holder, deal) { bound_only_as_promised(world, honest, deal) }
 }
 
 // Nobody shows or sends another's token without having been given it. That it was sent to someone
@@ -116,21 +86,8 @@ pub proof fn never_bound_twice(world: World, honest: Side, one: Deal, other: Dea
 
   claim one == other
 
-  only_current_deal_concludes(world, honest, one)
-  only_current_deal_concludes(world, honest, other)
-}
-
-proof fn only_current_deal_concludes(world: World, honest: Side, deal: Deal) {
-  require is_concluded(world, deal)
-
-  claim if player(world, honest) is :honest(party) {
-    party.deal == deal and party.evidence.has(:promise(honest, deal))
-  }
-
-  // Whoever holds the contract, the honest side signed it or the arbiter completed it.
-  if has_contract(world, :initiator, deal) { contracts_have_roots(world, honest, :initiator, deal) }
-  if has_contract(world, :responder, deal) { contracts_have_roots(world, honest, :responder, deal) }
-  only_current_deal_binds(world, honest, deal)
+  bound_only_as_promised(world, honest, one)
+  bound_only_as_promised(world, honest, other)
 }
 
 // A party that has withdrawn, and stays honest, makes no new promise. Nor does anyone come to hold
@@ -160,7 +117,7 @@ pub proof fn walks_away_for_good(earlier: World, world: World, honest: Side, dea
 
   claim has_contract(earlier, honest, deal)
 
-  only_current_deal_concludes(world, honest, deal)
+  bound_only_as_promised(world, honest, deal)
   prove has_promised(earlier, honest, deal)
   prove is_settled(earlier, honest, deal)
   prove not can_show(world, honest, :cancellation(deal.exchange)) by {
@@ -177,7 +134,7 @@ pub proof fn never_left_behind(world: World, honest: Side, holder: Side, deal: D
 
   claim is_waiting(world, honest) or has_contract(world, honest, deal)
 
-  bound_only_as_promised(world, honest, holder, deal)
+  bound_only_as_promised(world, honest, deal)
   if can_show(world, honest, :cancellation(deal.exchange)) {
     safe_to_walk_away(world, honest, holder, deal)
   }
@@ -219,7 +176,7 @@ pub proof fn outcome_is_fair(world: World, side: Side) {
       }
     }
   } by {
-    bound_only_as_promised(world, side, holder, deal)
+    bound_only_as_promised(world, side, deal)
     never_left_behind(world, side, holder, deal)
   }
 }
@@ -237,7 +194,7 @@ pub fn is_fair(
 
   claim has_contract(world, honest, deal)
 
-  proof bound_only_as_promised(world, honest, holder, deal)
+  proof bound_only_as_promised(world, honest, deal)
   reach_arbiter(edit world, honest, deal, on_the_way, on_the_way_back)
   proof contracts_last(old world, world, holder, deal)
   prove if can_show(world, honest, :cancellation(deal.exchange)) {
@@ -279,13 +236,13 @@ fn reach_arbiter(
   answer = ask(edit world, honest, deal, on_the_way) else return
   spec answered = world
   interfere(edit world, honest, on_the_way_back)
-  proof later_still(old world, answered, world, honest)
-  proof keeps_its_standing(old world, world, honest, deal)
-  proof keeps_its_standing(answered, world, honest, deal)
+  proof lemma_later_still(old world, answered, world, honest)
+  proof lemma_keeps_its_standing(old world, world, honest, deal)
+  proof lemma_keeps_its_standing(answered, world, honest, deal)
   spec arriving = world
   _ = world.deliver(answer)
-  proof keeps_its_standing(arriving, world, honest, deal)
-  proof later_still(old world, arriving, world, honest)
+  proof lemma_keeps_its_standing(arriving, world, honest, deal)
+  proof lemma_later_still(old world, arriving, world, honest)
 }
 
 // Returns the arbiter's answer, or none if the party had nothing left to ask.
@@ -304,7 +261,7 @@ fn ask(edit world: World, honest: Side, deal: Deal, on_the_way: [Step]) -> Envel
   interfere(edit world, honest, on_the_way)
   spec arriving = world
   answer = world.deliver(request).reply
-  proof later_still(old world, arriving, world, honest)
+  proof lemma_later_still(old world, arriving, world, honest)
   answer
 }
 
@@ -327,12 +284,12 @@ fn run_out_of_patience(edit world: World, honest: Side, deal: Deal) -> Envelope?
     invariant has_promised(world, honest, deal)
     decreases resends_left(world, honest)
 
-    proof keeps_its_standing(old world, world, honest, deal)
+    proof lemma_keeps_its_standing(old world, world, honest, deal)
     :honest(party) = world.player(honest) else return none
     if party.deal != deal { return none }
     spec before = world
     sent = try world.time_out(honest)
-    proof later_still(old world, before, world, honest)
+    proof lemma_later_still(old world, before, world, honest)
     if sent.to == :arbiter { return sent }
   }
 }
@@ -371,7 +328,7 @@ fn interfere(edit world: World, honest: Side, steps: [Step]) {
 
     // Taking one step at a time keeps the proof quick.
     prove is_later(world, before, honest)
-    proof later_still(old world, before, world, honest)
+    proof lemma_later_still(old world, before, world, honest)
   }
 }
 
@@ -379,25 +336,4 @@ fn interfere(edit world: World, honest: Side, steps: [Step]) {
 spec fn is_later(world: World, earlier: World, honest: Side) -> Bool {
   opaque
   world.follows(earlier) and world.is_honest(honest) == earlier.is_honest(honest)
-}
-
-proof fn later_still(first: World, second: World, third: World, honest: Side) {
-  require is_later(second, first, honest) and is_later(third, second, honest)
-
-  claim is_later(third, first, honest)
-}
-
-// A party stays in an exchange that it has promised in until that's settled, which is for good.
-proof fn keeps_its_standing(earlier: World, world: World, honest: Side, deal: Deal) {
-  require is_later(world, earlier, honest)
-
-  claim if has_promised(earlier, honest, deal) {
-    has_promised(world, honest, deal)
-      and player(world, honest) is :honest(party)
-      and (party.deal == deal or is_settled(world, honest, deal))
-  }
-
-  claim if is_honest(earlier, honest) and is_settled(earlier, honest, deal) {
-    is_settled(world, honest, deal)
-  }
 }

@@ -34,7 +34,7 @@ pub fn works_again_without_arbiter(edit world: World, ruling: Envelope, deal: De
 
   claim result
 
-  proof responder_is_free(world)
+  proof lemma_responder_is_free(world)
   offer = make_offer(edit world, ruling, deal) else return false
   answer = take_offer(edit world, offer, deal) else return false
   offer.to != :arbiter and both_sign(edit world, answer, deal)
@@ -48,29 +48,6 @@ spec fn is_open_to(world: World, deal: Deal) -> Bool {
     and bob.deal.exchange < deal.exchange
     and bob.stage() != :bound
     and (bob.deal.exchange + 1 == deal.exchange or not bob.stage().is_waiting)
-}
-
-// A responder is never ahead of an honest initiator, or bound in an exchange that was canceled.
-proof fn responder_is_free(world: World) {
-  claim if player(world, :initiator) is :honest(alice)
-      and player(world, :responder) is :honest(bob) {
-    bob.deal.exchange <= alice.deal.exchange
-      and if world.arbiter.rulings.get(alice.deal.exchange) == :cancellation(alice.deal.exchange) {
-        bob.stage() != :bound
-      }
-  }
-
-  :honest(alice) = player(world, :initiator) else return
-  :honest(bob) = player(world, :responder) else return
-  prove if bob.deal.exchange > 1 {
-    bob.evidence.has(:promise(:initiator, bob.deal))
-      and alice.evidence.has(:promise(:initiator, bob.deal))
-  }
-
-  if bob.stage() == :bound {
-    contracts_have_roots(world, :initiator, :responder, bob.deal)
-    only_current_deal_binds(world, :initiator, bob.deal)
-  }
 }
 
 spec fn is_offer(message: Message, deal: Deal) -> Bool {
