@@ -242,7 +242,6 @@ fn reach_arbiter(
   spec arriving = world
   _ = world.deliver(answer)
   proof lemma_keeps_its_standing(arriving, world, honest, deal)
-  proof lemma_later_still(old world, arriving, world, honest)
 }
 
 // Returns the arbiter's answer, or none if the party had nothing left to ask.
