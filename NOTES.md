@@ -68,4 +68,4 @@ These are the ones that neither SPEC.md nor README.md gives.
 
 ### Reports
 - The outcome has a line for each contract, lowest exchange first, and names any exchange but the first.
-  If there's none, it says "so far" just when an honest party is still waiting for an answer.
+  If there's none, it says "so far" just when an honest party is still waiting.

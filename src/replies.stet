@@ -1,5 +1,5 @@
 // How a willing party answers the message that it's waiting for. `Party.receive` claims this, and
-// progress.stet relies on it to show that a contract gets signed. No safety rule depends on it.
+// progress.stet relies on it to show that a contract gets signed. The safety rules are elsewhere.
 import ./party { Party, Reaction }
 import ./tokens { Message, Side, Token }
 

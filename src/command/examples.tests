@@ -2,6 +2,7 @@
 import tasks
 import ./helpers { report_of }
 
+const readme: Str = embed "../../README.md"
 const slow_promise: [u8] = embed "../../examples/slow-promise.txt"
 const arbiter_crash: [u8] = embed "../../examples/arbiter-crash.txt"
 const late_restart: [u8] = embed "../../examples/late-restart.txt"
@@ -11,6 +12,11 @@ const bad_network: [u8] = embed "../../examples/bad-network.txt"
 const cancel_then_sign: [u8] = embed "../../examples/cancel-then-sign.txt"
 
 fn play_example(example: [u8]) -> Text { report_of(example.utf8_lossy()) }
+
+test "README.md shows a script and its whole report, just as they are" {
+  expect readme.contains("\n```\n{bob_vanishes.utf8_lossy()}```\n")
+  expect readme.contains("\n```\n{play_example(bob_vanishes)}```\n")
+}
 
 test "a slow promise releases both" {
   played = play_example(slow_promise)
